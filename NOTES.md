@@ -1,0 +1,13 @@
+# Notes
+
+## Open questions
+- SPEC.md leaves the image type to the builder. It's 8-bit sRGB, in gray or RGB. Would the cataloguing program need 16-bit scans, other color profiles or transparency? For now it has to convert those first.
+- SPEC.md speaks of shrinking, but also of a flat color "at any size". So enlarging is allowed too, by the same filter.
+
+## Rules that must always hold
+1. A flat color comes out exactly the same at any size, right up to the edges, since every set of weights sums to exactly one.
+2. Fine black and white lines shrink to the gray that gives off the same light, and not to a darker or a rippling one.
+3. Overshoot stops at black or white. It never wraps around.
+4. No sample is more than one level in 255 from what the same filter gives in floating point.
+5. A scan of a few tens of megapixels takes a few seconds at most, with only a band of intermediate rows in memory.
+6. Pixels that don't fit their stated size are refused. They're never padded, cut off or made into a wrong picture.
