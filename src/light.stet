@@ -1,0 +1,36 @@
+// Converts between sRGB levels and amounts of light. Levels can't be averaged, since level 128
+// gives off only a fifth of the light of level 255.
+
+// The light that level 255 gives off. Black is 0, and the darkest levels are 20 apart.
+pub const white = 65_535
+
+const light_by_level: [u16; 256] = light_table()
+const level_by_light: List<u8> = List.filled_by(white + 1, light => nearest_level(light))
+
+pub inline fn from_level(level: u8) -> u16 { light_by_level[level] }
+
+// Returns the nearest level. A filter overshoots beside a sharp edge, so the light can be less than
+// black's or more than white's.
+pub inline fn to_level(light: Int) -> u8 {
+  claim if light <= 0 { result == 0 }
+  claim if light >= white { result == 255 }
+
+  level_by_light[light.clamp(0, white)]
+}
+
+fn light_table() -> [u16; 256] {
+  var lights = [u16(0); 256]
+  for level in 0..256 {
+    encoded = F64(level) / 255.0
+    linear = if encoded <= 0.04045 { encoded / 12.92 } else { ((encoded + 0.055) / 1.055).pow(2.4) }
+    lights[level] = u16((linear * F64(white)).round().to_int() else panic("sRGB's curve is finite"))
+  }
+
+  lights
+}
+
+fn nearest_level(light: Int) -> u8 {
+  linear = F64(light) / F64(white)
+  encoded = if linear <= 0.0031308 { linear * 12.92 } else { 1.055 * linear.pow(1.0 / 2.4) - 0.055 }
+  u8((encoded * 255.0).round().to_int() else panic("sRGB's curve is finite"))
+}
