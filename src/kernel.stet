@@ -1,0 +1,89 @@
+// Works out the integer Lanczos weights that make each output column or row from the source's.
+
+import math { pi }
+
+// Weights are fractions of `one`. The usual 14 bits aren't enough here: a 100-fold reduction shares
+// them among 600 pixels, and near black one level is only 1/3,300 of white's light.
+const fraction_bits = 30
+pub const one = 1 << fraction_bits
+
+// Shrinking the longest side to a single pixel still leaves each weight 10 bits.
+pub const max_side = 1 << 20
+
+pub type Side = Int where 1 <= it <= max_side
+
+// The curve reaches this many pixels each way, measured in the smaller picture's pixels.
+const lobes = 3
+
+// The weights of the source pixels from `first` on. Some are negative, and their magnitudes total
+// about 1.55 at most. The limit of 2 on that total is what keeps a weighted sum from overflowing.
+pub type Kernel { pub readonly first: Size, pub readonly weights: List<i32> }
+  where weights.sum(weight => Int(weight).abs()) <= 2 * one
+  claim @weights.sum() == one
+
+// Returns the position after the last source pixel that the kernel reads.
+pub fn Kernel.end(self) -> Int { @first + @weights.size }
+
+// Returns a kernel for each of `target` pixels. Neither `first` nor `end` ever moves backward.
+pub fn for_axis(source: Side, target: Side) -> List<Kernel> {
+  claim result.size == target
+
+  List.filled_by(target, position => for_pixel(source, target, position))
+}
+
+fn for_pixel(source: Side, target: Side, position: Int) -> Kernel {
+  require 0 <= position < target
+
+  // The axis is 2 * source * target units long, which puts every pixel's center on a whole number.
+  // Source pixel i has its center at (2 * i + 1) * target.
+  center = (2 * position + 1) * source
+  curve_unit = 2 * max(source, target)
+  low = (center - lobes * curve_unit - target).floor_div(2 * target) + 1
+  high = (center + lobes * curve_unit - target).ceil_div(2 * target)
+
+  first = max(low, 0)
+  var shares = List.filled(min(high, source) - first, 0.0)
+  for pixel in low..high {
+    distance = F64((2 * pixel + 1) * target - center) / F64(curve_unit)
+    shares[mirrored(pixel, source) - first] += curve(distance)
+  }
+
+  Kernel { first, weights: to_weights(shares) }
+}
+
+fn curve(distance: F64) -> F64 {
+  if distance == 0.0 { return 1.0 }
+  angle = pi * distance
+  F64(lobes) * angle.sin() * (angle / F64(lobes)).sin() / (angle * angle)
+}
+
+// Past an edge, the picture continues as its mirror image. That way a line at the very edge counts
+// as much as any other, where repeating the last pixel would give it far more weight.
+fn mirrored(pixel: Int, size: Side) -> Int {
+  claim 0 <= result < size
+  claim if 0 <= pixel < size { result == pixel }
+
+  place = pixel.floor_mod(2 * size)
+  if place < size { place } else { 2 * size - 1 - place }
+}
+
+// Scales the shares to integers that sum to one. It rounds their running total, and not each share,
+// so that the errors cancel as they arise and no single weight has to make up for them all.
+fn to_weights(shares: [F64]) -> List<i32> {
+  require shares.size > 0
+  claim result.size == shares.size and result.sum() == one
+
+  var total = 0.0
+  for share in shares { total += share }
+
+  var weights = List<i32>(), running = 0.0, given = 0
+  for share in shares[..shares.size - 1] {
+    running += share
+    due = (running / total * F64(one)).round().to_int() else panic("the shares total at least 0.9")
+    weights.push(i32(due - given))
+    given = due
+  }
+
+  weights.push(i32(one - given))
+  weights
+}

@@ -1,0 +1,64 @@
+type ShortSide = Int where 1 <= it <= 2000
+
+fn expect_sound_axis(source: Side, target: Side) {
+  kernels = for_axis(source, target)
+  expect kernels[0].first == 0 and kernels[target - 1].end() == source
+
+  for position, kernel in kernels {
+    expect kernel.weights.sum(weight => Int(weight)) == one
+    expect kernel.weights.sum(weight => Int(weight).abs()) < one * 156 / 100
+    if position > 0 {
+      before = kernels[position - 1]
+      expect before.first <= kernel.first <= before.end() <= kernel.end()
+    }
+  }
+}
+
+test "the kernels of every short axis sum to one and cover it in order" {
+  for source in 1..=40 {
+    for target in 1..=40 { expect_sound_axis(source, target) }
+  }
+}
+
+test "so do those of longer axes" (source: ShortSide, target: ShortSide) {
+  expect_sound_axis(source, target)
+}
+
+test "at the same size, a pixel takes all of its light from itself" {
+  for position, kernel in for_axis(9, 9) {
+    for at, weight in kernel.weights {
+      expect weight == if kernel.first + at == position { one } else { 0 }
+    }
+  }
+}
+
+test "halving gives the usual Lanczos-3 weights" {
+  kernel = for_axis(40, 20)[10]
+  expect kernel.first == 15
+
+  ten_thousandths = kernel.weights.map(weight => (Int(weight) * 10_000 + one / 2).floor_div(one))
+  expect ten_thousandths == [37, 151, -340, -666, 1355, 4464, 4464, 1355, -666, -340, 151, 37]
+}
+
+test "the kernel widens with the reduction" {
+  reduction = each(2, 10, 100)
+  expect for_axis(20 * reduction, 20)[10].weights.size == 6 * reduction
+}
+
+test "a pixel at the edge counts as much as one in the middle" {
+  var totals = List.filled(100, 0)
+  for kernel in for_axis(100, 10) {
+    for at, weight in kernel.weights { totals[kernel.first + at] += weight }
+  }
+
+  for total in totals { expect (total - one / 10).abs() < one / 1000 }
+}
+
+test mirrored {
+  -1, 3 => 0
+  -3, 3 => 2
+  -4, 3 => 2
+  3, 3  => 2
+  6, 3  => 0
+  -9, 1 => 0
+}
