@@ -24,6 +24,9 @@ pub type Kernel { pub readonly first: Size, pub readonly weights: List<i32> }
 // Returns the position after the last source pixel that the kernel reads.
 pub fn Kernel.end(self) -> Int { @first + @weights.size }
 
+// Rounds a weighted sum to the nearest whole amount of light.
+pub inline fn rounded(sum: Int) -> Int { (sum +% one / 2) >> fraction_bits }
+
 // Returns a kernel for each of `target` pixels. Neither `first` nor `end` ever moves backward.
 pub fn for_axis(source: Side, target: Side) -> List<Kernel> {
   claim result.size == target

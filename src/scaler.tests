@@ -1,0 +1,61 @@
+fn gray_scaler(source_height: Int, target_height: Int) -> Scaler {
+  Scaler(Dimensions(2, source_height), Dimensions(1, target_height), :gray)
+}
+
+test "black and white average to the gray with half the light" {
+  var scaler = gray_scaler(1, 1)
+  scaler.add_row([0, 255])
+  expect scaler.finish().pixels == [188]
+}
+
+test "the channels stay apart" {
+  var scaler = Scaler(Dimensions(1, 2), Dimensions(2, 1), :rgb)
+  scaler.add_row([255, 0, 70])
+  scaler.add_row([0, 0, 70])
+  expect scaler.finish().pixels == [188, 0, 70, 188, 0, 70]
+}
+
+test "a row of the wrong size is refused, and leaves no trace" {
+  var scaler = gray_scaler(1, 1)
+  expect scaler.add_row(List.filled(each(0, 1, 3), u8(255))) fails WrongByteCount {
+    expected: 2,
+    ..,
+  }
+
+  scaler.add_row([9, 9])
+  expect scaler.finish().pixels == [9]
+}
+
+test "a row too many is refused, and leaves no trace" {
+  var scaler = gray_scaler(1, 1)
+  scaler.add_row([9, 9])
+  expect scaler.add_row([255, 255]) fails WrongRowCount { expected: 1, found: 2 }
+  expect scaler.finish().pixels == [9]
+}
+
+test "a scan that ends early gives no picture" {
+  var scaler = gray_scaler(3, 1)
+  for _ in 0..each(0, 1, 2) { scaler.add_row([9, 9]) }
+  expect scaler.finish() fails WrongRowCount { expected: 3, .. }
+  expect "{WrongRowCount { expected: 3, found: 2 }}" == "expected 3 rows, but got 2"
+}
+
+fn most_rows_in_band(source_height: Int, target_height: Int) -> Int {
+  var scaler = gray_scaler(source_height, target_height), most = 0
+  for _ in 0..source_height {
+    scaler.start_rows()  // The band is at its fullest after this, which add_row does first.
+    most = max(most, scaler.band.size)
+    scaler.add_row([0, 255])
+  }
+
+  expect scaler.band.size == 0
+  most
+}
+
+test "shrinking never holds more than six unfinished rows" {
+  for source in 1..=40 {
+    for target in 1..=source { expect most_rows_in_band(source, target) <= 6 }
+  }
+
+  for target in [1, 7, 100, 2999] { expect most_rows_in_band(3000, target) <= 6 }
+}
