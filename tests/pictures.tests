@@ -1,0 +1,28 @@
+// Small pictures for the tests to scale.
+
+import lanczos { Dimensions, Image, Layout }
+
+pub type ShortSide = Int where 1 <= it <= 48
+pub data Small { width: ShortSide, height: ShortSide }
+
+pub fn Small.dimensions(self) -> Dimensions { Dimensions { width: @width, height: @height } }
+
+// Makes a picture from a function of x, y and the channel.
+pub fn painted(dimensions: Dimensions, layout: Layout, level: fn(Int, Int, Int) -> u8) -> Image {
+  var pixels = List<u8>()
+  for y in 0..dimensions.height {
+    for x in 0..dimensions.width {
+      for channel in 0..layout.channels { pixels.push(level(x, y, channel)) }
+    }
+  }
+
+  Image(dimensions, layout, pixels) catch _ { panic("every sample was painted") }
+}
+
+pub fn flat(dimensions: Dimensions, layout: Layout, color: [u8]) -> Image {
+  painted(dimensions, layout, (_, _, channel) => color[channel])
+}
+
+pub fn white_if(is_white: Bool) -> u8 {
+  if is_white { 255 } else { 0 }
+}
