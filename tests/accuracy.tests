@@ -1,0 +1,61 @@
+import lanczos { Dimensions, Image, Layout }
+import random
+import ./pictures { Small, painted, white_if }
+import ./reference
+
+// Half a level of this is the rounding to a byte. README.md accounts for the rest.
+const tolerance = 0.75
+
+fn expect_near_reference(source: Image, target: Dimensions) {
+  levels = lanczos.scale(source, target).pixels
+  exact = reference.scale(source, target)
+  expect levels.size == exact.size
+  for at, level in levels { expect (F64(level) - exact[at]).abs() <= tolerance }
+}
+
+// Errors show most near black, where levels are closest in light, and in the faint ripples that
+// white specks leave there.
+type Noise = any_level | dark | black_or_white | specks
+
+fn noisy(dimensions: Dimensions, layout: Layout, noise: Noise, seed: u32) -> Image {
+  var rng = random.new(seed)
+  painted(dimensions, layout, (_, _, _) => match noise {
+    :any_level => u8(rng.below(256))
+    :dark => u8(rng.below(12))
+    :black_or_white => white_if(rng.below(2) == 0)
+    :specks => white_if(rng.below(200) == 0)
+  })
+}
+
+test "noise matches the reference" (
+  from: Small,
+  to: Small,
+  layout: Layout,
+  noise: Noise,
+  seed: u32,
+) {
+  expect_near_reference(noisy(from.dimensions(), layout, noise, seed), to.dimensions())
+}
+
+test "every pair of tiny sizes matches the reference" {
+  for from in 1..=12 {
+    for to in 1..=12 {
+      source = noisy(Dimensions(from, 13 - from), :rgb, :any_level, u32(13 * from + to))
+      expect_near_reference(source, Dimensions(to, 13 - to))
+    }
+  }
+}
+
+test "a great reduction matches the reference, across or down" {
+  noise = each(Noise.all)
+  length = each(3, 100)
+  expect_near_reference(noisy(Dimensions(12_000, 1), :gray, noise, 1), Dimensions(length, 1))
+  expect_near_reference(noisy(Dimensions(1, 12_000), :gray, noise, 2), Dimensions(1, length))
+}
+
+test "overshoot from the pass across is kept for the pass down" {
+  // The first row undershoots beside its white half, and the gray row fills some of that in.
+  source =
+    painted(Dimensions(24, 2), :gray, (x, y, _) => if y == 0 { white_if(x >= 12) } else { 90 })
+  expect_near_reference(source, Dimensions(16, 1))
+}
