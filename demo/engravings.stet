@@ -46,7 +46,7 @@ const horizon = 0.1
 data Place { x: F64, y: F64 }
 
 // A line is centered on each whole number of `phase`.
-fn is_on_line(phase: F64, coverage: F64) -> Bool { (phase - phase.round()).abs() < coverage / 2.0 }
+fn is_on_line(phase: F64, coverage: F64) -> Bool { (phase - phase.round()).abs() <= coverage / 2.0 }
 
 fn length(x: F64, y: F64) -> F64 { (x * x + y * y).sqrt() }
 
@@ -65,7 +65,10 @@ fn Place.is_inked(self) -> Bool {
   oval = length(@x / 0.33, @y / 0.42)
   if oval > 1.0 { return @is_on_lathework() }
   if oval > 0.93 { return oval < 0.94 or 0.965 < oval < 0.985 }
-  if @boat_coverage() is some(coverage) { return is_on_line((@x + @y) * lines_per_width, coverage) }
+  if @boat_coverage() is some(coverage) {
+    return is_on_line((0.83 * @x + 0.56 * @y) * lines_per_width, coverage)
+  }
+
   if @y > horizon { @is_on_sea_line() } else { @is_on_sky_line() }
 }
 
