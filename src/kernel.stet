@@ -44,13 +44,19 @@ fn for_pixel(source: Side, target: Side, position: Int) -> Kernel {
   low = (center - lobes * curve_unit - target).floor_div(2 * target) + 1
   high = (center + lobes * curve_unit - target).ceil_div(2 * target)
 
-  first = max(low, 0)
-  var shares = List.filled(min(high, source) - first, 0.0)
+  // An enlarged pixel can lie outside the edge pixel's center. Its mirror image then reaches
+  // farther in than it does, to as many as `lobes` pixels from the edge.
+  mirror_reach = if target > source { lobes } else { 0 }
+  first = max(min(low, source - 1 - mirror_reach), 0)
+  end = min(max(high, mirror_reach + 1), source)
+
+  var shares = List.filled(end - first, 0.0)
   for pixel in low..high {
     distance = F64((2 * pixel + 1) * target - center) / F64(curve_unit)
     shares[mirrored(pixel, source) - first] += curve(distance)
   }
 
+  // allow(slow-guard): The weights are checked once, and then used for every row or column.
   Kernel { first, weights: to_weights(shares) }
 }
 
@@ -60,14 +66,18 @@ fn curve(distance: F64) -> F64 {
   F64(lobes) * angle.sin() * (angle / F64(lobes)).sin() / (angle * angle)
 }
 
-// Past an edge, the picture continues as its mirror image. That way a line at the very edge counts
-// as much as any other, where repeating the last pixel would give it far more weight.
+// Past an edge, the picture continues as its mirror image, about the center of the last pixel.
+// Repeating that pixel would double a hairline there, and give the thumbnail a dark or pale border.
 fn mirrored(pixel: Int, size: Side) -> Int {
   claim 0 <= result < size
   claim if 0 <= pixel < size { result == pixel }
 
-  place = pixel.floor_mod(2 * size)
-  if place < size { place } else { 2 * size - 1 - place }
+  if 0 <= pixel < size { return pixel }
+  if size == 1 { return 0 }
+
+  period = 2 * (size - 1)
+  place = pixel.floor_mod(period)
+  if place < size { place } else { period - place }
 }
 
 // Scales the shares to integers that sum to one. It rounds their running total, and not each share,

@@ -20,14 +20,14 @@ fn interior(picture: Image) -> List<u8> {
   levels
 }
 
-test "alternate black and white lines shrink to 188, and not to 128" {
+test "alternate black and white lines shrink to 188, right up to the edges" {
   is_upright = each(true, false)
   side = each(10, 20, 30, 60)
   lines = painted(Dimensions(120, 120), :gray, (x, y, _) => {
     white_if((if is_upright { x } else { y }) % 2 == 0)
   })
 
-  expect interior(scale(lines, Dimensions(side, side))).all(level => level == 188)
+  expect scale(lines, Dimensions(side, side)).pixels.all(level => level == 188)
 }
 
 test "hairlines shrink to an even gray with the same light, whatever their pitch and slope" {

@@ -69,9 +69,11 @@ fn sinc(x: F64) -> F64 {
 }
 
 fn reflected(pixel: Int, size: Int) -> Int {
+  if size == 1 { return 0 }
+
   var inside = pixel
   while inside < 0 or inside >= size {
-    inside = if inside < 0 { -1 - inside } else { 2 * size - 1 - inside }
+    inside = if inside < 0 { -inside } else { 2 * (size - 1) - inside }
   }
 
   inside
