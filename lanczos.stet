@@ -25,11 +25,16 @@ pub type WrongRowCount = scaler.WrongRowCount
 
 // Shrinks a picture to fit in `frame`, and keeps its shape. One that fits already is left as it is.
 pub fn thumbnail(source: Image, frame: Dimensions) -> Image {
+  claim result.dimensions.width <= min(frame.width, source.dimensions.width)
+  claim result.dimensions.height <= min(frame.height, source.dimensions.height)
+
   scale(source, source.dimensions.fit_within(frame))
 }
 
 // Scales a picture to exactly `target`, which may be larger or have another shape.
 pub fn scale(source: Image, target: Dimensions) -> Image {
+  claim result.dimensions == target and result.layout == source.layout
+
   var scaling = Scaler(source.dimensions, target, source.layout)
   for y in 0..source.dimensions.height {
     scaling.add_row(source.row(y)) catch _ { panic("an image's rows fit its dimensions") }

@@ -5,7 +5,7 @@
 // because a test for overflow would slow down their vector code.
 
 import ./image { Layout }
-import ./kernel { Kernel, rounded }
+import ./kernel { Kernel, one, rounded }
 import ./light
 
 // Converts one channel of a row to light.
@@ -22,7 +22,16 @@ pub fn decode(row: [u8], layout: Layout, channel: Size, edit lights: [u16]) {
 pub simd fn filter_across(lights: [u16], kernels: [Kernel], edit filtered: [i32]) {
   require filtered.size == kernels.size
 
+  // A flat row stays exactly as it was.
+  claim if every value in lights { value == lights[0] } {
+    every value in filtered { value == lights[0] }
+  }
+
   for x, each_kernel in kernels {
+    invariant if every value in lights { value == lights[0] } {
+      every done in 0..x { filtered[done] == lights[0] }
+    }
+
     window = lights[each_kernel.first..each_kernel.end()]
     filtered[x] = i32(rounded(weighted_sum(each_kernel.weights, window)))
   }
@@ -30,10 +39,30 @@ pub simd fn filter_across(lights: [u16], kernels: [Kernel], edit filtered: [i32]
 
 inline fn weighted_sum(weights: [i32], lights: [u16]) -> Int {
   require lights.size == weights.size
+  proved require magnitude(weights) <= 2 * one
+  claim result == exact_sum(weights, lights)
+  claim if lights.size > 0 and every value in lights { value == lights[0] } {
+    result == lights[0] * weights.sum()
+  }
 
   var sum = 0
-  for at in 0..weights.size { sum = sum +% (Int(weights[at]) * Int(lights[at])) }
+  for at in 0..weights.size {
+    invariant sum == exact_sum(weights[..at], lights[..at])
+    invariant sum.abs() <= 65_535 * magnitude(weights[..at])
+    invariant if lights.size > 0 and every value in lights { value == lights[0] } {
+      sum == lights[0] * weights[..at].sum()
+    }
+
+    sum = sum +% (Int(weights[at]) * Int(lights[at]))
+  }
+
   sum
+}
+
+spec fn magnitude(weights: [i32]) -> Int { weights.sum(weight => Int(weight).abs()) }
+
+spec fn exact_sum(weights: [i32], lights: [u16]) -> Int {
+  range_list(0, min(weights.size, lights.size)).sum(at => weights[at] * lights[at])
 }
 
 // Adds a filtered row's share to the sums of one output row.

@@ -34,6 +34,9 @@ WrongRowCount is Shown {
 }
 
 pub fn Scaler.new(source: Dimensions, target: Dimensions, layout: Layout) -> Scaler {
+  claim result.source == source and result.target == target and result.layout == layout
+  claim result.rows_added == 0
+
   Scaler {
     source,
     target,
@@ -47,6 +50,12 @@ pub fn Scaler.new(source: Dimensions, target: Dimensions, layout: Layout) -> Sca
 
 // Takes the source's next row, starting from the top. A row that's refused changes nothing.
 pub fn Scaler.add_row(edit self, row: [u8]) fails WrongByteCount | WrongRowCount {
+  spec has_room = old @rows_added < old @source.height
+
+  claim succeeds == (row.size == old @source.width * old @layout.channels and has_room)
+  claim if succeeds { @rows_added == old @rows_added + 1 } else { identical(self, old self) }
+  claim @source == old @source and @target == old @target and @layout == old @layout
+
   expected = @source.width * @layout.channels
   if row.size != expected { fail WrongByteCount { expected, found: row.size } }
   if @rows_added >= @source.height {
@@ -62,6 +71,11 @@ pub fn Scaler.add_row(edit self, row: [u8]) fails WrongByteCount | WrongRowCount
 
 // Returns the scaled picture. It fails if any of the source's rows haven't been added.
 pub fn Scaler.finish(take self) -> Image fails WrongRowCount {
+  claim succeeds == (old @rows_added == old @source.height)
+  claim if succeeds {
+    result.dimensions == old @target and result.layout == old @layout
+  }
+
   if @rows_added != @source.height {
     fail WrongRowCount { expected: @source.height, found: @rows_added }
   }
