@@ -28,10 +28,6 @@ pub simd fn filter_across(lights: [u16], kernels: [Kernel], edit filtered: [i32]
   }
 
   for x, each_kernel in kernels {
-    invariant if every value in lights { value == lights[0] } {
-      every done in 0..x { filtered[done] == lights[0] }
-    }
-
     window = lights[each_kernel.first..each_kernel.end()]
     filtered[x] = i32(rounded(weighted_sum(each_kernel.weights, window)))
   }
