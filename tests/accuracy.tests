@@ -59,3 +59,8 @@ test "overshoot from the pass across is kept for the pass down" {
     painted(Dimensions(24, 2), :gray, (x, y, _) => if y == 0 { white_if(x >= 12) } else { 90 })
   expect_near_reference(source, Dimensions(16, 1))
 }
+
+test "the longest side, whose weights have the fewest bits, matches the reference" {
+  set_time_limit(120s)
+  expect_near_reference(noisy(Dimensions(1 << 20, 1), :gray, :specks, 3), Dimensions(2, 1))
+}
