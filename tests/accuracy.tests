@@ -1,6 +1,5 @@
 import lanczos { Dimensions, Image, Layout }
-import random
-import ./pictures { Small, painted, white_if }
+import ./pictures { Noise, Small, noisy, painted, white_if }
 import ./reference
 
 // Half a level of this is the rounding to a byte. README.md accounts for the rest.
@@ -11,20 +10,6 @@ fn expect_near_reference(source: Image, target: Dimensions) {
   exact = reference.scale(source, target)
   expect levels.size == exact.size
   for at, level in levels { expect (F64(level) - exact[at]).abs() <= tolerance }
-}
-
-// Errors show most near black, where levels are closest in light, and in the faint ripples that
-// white specks leave there.
-type Noise = any_level | dark | black_or_white | specks
-
-fn noisy(dimensions: Dimensions, layout: Layout, noise: Noise, seed: u32) -> Image {
-  var rng = random.new(seed)
-  painted(dimensions, layout, (_, _, _) => match noise {
-    :any_level => u8(rng.below(256))
-    :dark => u8(rng.below(12))
-    :black_or_white => white_if(rng.below(2) == 0)
-    :specks => white_if(rng.below(200) == 0)
-  })
 }
 
 test "noise matches the reference" (

@@ -1,6 +1,7 @@
 // Small pictures for the tests to scale.
 
 import lanczos { Dimensions, Image, Layout }
+import random
 
 pub type ShortSide = Int where 1 <= it <= 48
 pub data Small { width: ShortSide, height: ShortSide }
@@ -25,4 +26,18 @@ pub fn flat(dimensions: Dimensions, layout: Layout, color: [u8]) -> Image {
 
 pub fn white_if(is_white: Bool) -> u8 {
   if is_white { 255 } else { 0 }
+}
+
+// Errors show most near black, where levels are closest in light, and in the faint ripples that
+// white specks leave there.
+pub type Noise = any_level | dark | black_or_white | specks
+
+pub fn noisy(dimensions: Dimensions, layout: Layout, noise: Noise, seed: u32) -> Image {
+  var rng = random.new(seed)
+  painted(dimensions, layout, (_, _, _) => match noise {
+    :any_level => u8(rng.below(256))
+    :dark => u8(rng.below(12))
+    :black_or_white => white_if(rng.below(2) == 0)
+    :specks => white_if(rng.below(200) == 0)
+  })
 }

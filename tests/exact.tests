@@ -1,0 +1,39 @@
+// Compares the package with the plain integer filter, byte for byte.
+
+import lanczos { Dimensions, Image, Layout, Scaler }
+import ../demo/engravings { stamp }
+import ./pictures { Noise, Small, noisy }
+import ./plain
+
+fn expect_same_as_plain(source: Image, target: Dimensions) {
+  levels = plain.scale(source, target)
+  expect lanczos.scale(source, target).pixels == levels
+
+  var scaler = Scaler(source.dimensions, target, source.layout)
+  for y in 0..source.dimensions.height { scaler.add_row(source.row(y)) }
+  expect scaler.finish().pixels == levels
+}
+
+test "noise comes out as in the plain filter" (
+  from: Small,
+  to: Small,
+  layout: Layout,
+  noise: Noise,
+  seed: u32,
+) {
+  expect_same_as_plain(noisy(from.dimensions(), layout, noise, seed), to.dimensions())
+}
+
+test "a stamp comes out as in the plain filter" {
+  scan = stamp(200)
+  for side in [1, 5, 12, 34, 135, 240] {
+    expect_same_as_plain(scan, scan.dimensions.fit_within(Dimensions(side, side)))
+  }
+}
+
+test "so does a long, thin picture, either way up" {
+  layout = each(Layout.all)
+  (from, to) = each((3000, 1), (3000, 57), (1500, 420), (700, 699), (3, 500))
+  expect_same_as_plain(noisy(Dimensions(from, 3), layout, :any_level, 1), Dimensions(to, 2))
+  expect_same_as_plain(noisy(Dimensions(3, from), layout, :any_level, 2), Dimensions(2, to))
+}
