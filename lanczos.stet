@@ -25,15 +25,15 @@ pub type WrongRowCount = scaler.WrongRowCount
 
 // Shrinks a picture to fit in `frame`, and keeps its shape. One that fits already is left as it is.
 pub fn thumbnail(source: Image, frame: Dimensions) -> Image {
-  claim result.dimensions.width <= min(frame.width, source.dimensions.width)
-  claim result.dimensions.height <= min(frame.height, source.dimensions.height)
+  tested claim result.dimensions.width <= min(frame.width, source.dimensions.width)
+  tested claim result.dimensions.height <= min(frame.height, source.dimensions.height)
 
   scale(source, source.dimensions.fit_within(frame))
 }
 
 // Scales a picture to exactly `target`, which may be larger or have another shape.
 pub fn scale(source: Image, target: Dimensions) -> Image {
-  claim result.dimensions == target and result.layout == source.layout
+  tested claim result.dimensions == target and result.layout == source.layout
 
   var scaling = Scaler(source.dimensions, target, source.layout)
   for y in 0..source.dimensions.height {

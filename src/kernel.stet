@@ -4,7 +4,7 @@ import math { pi }
 
 // Weights are fractions of `one`. The usual 14 bits aren't enough here: a 100-fold reduction shares
 // them among 600 pixels, and near black one level is only 1/3,300 of white's light.
-const fraction_bits = 30
+pub const fraction_bits = 30
 pub const one = 1 << fraction_bits
 
 // Shrinking the longest side to a single pixel still leaves each weight 10 bits.
@@ -23,9 +23,6 @@ pub type Kernel { pub readonly first: Size, pub readonly weights: List<i32> }
 
 // Returns the position after the last source pixel that the kernel reads.
 pub fn Kernel.end(self) -> Int { @first + @weights.size }
-
-// Rounds a weighted sum to the nearest whole amount of light.
-pub inline fn rounded(sum: Int) -> Int { (sum +% one / 2) >> fraction_bits }
 
 // Returns a kernel for each of `target` pixels. Neither `first` nor `end` ever moves backward.
 pub fn for_axis(source: Side, target: Side) -> List<Kernel> {

@@ -4,8 +4,15 @@
 // The light that level 255 gives off. Black is 0, and the darkest levels are 20 apart.
 pub const white = 65_535
 
+// The passes work on light less this, which fits an i16.
+pub const middle = 32_768
+
 const light_by_level: [u16; 256] = light_table()
 const level_by_light: List<u8> = List.filled_by(white + 1, light => nearest_level(light))
+
+// The two bytes of each level's light less `middle`, in rows of 64 levels.
+pub const low_bytes: [[u8; 64]; 4] = byte_table(0)
+pub const high_bytes: [[u8; 64]; 4] = byte_table(8)
 
 pub inline fn from_level(level: u8) -> u16 { light_by_level[level] }
 
@@ -16,6 +23,22 @@ pub inline fn to_level(light: Int) -> u8 {
   claim if light >= white { result == 255 }
 
   level_by_light[light.clamp(0, white)]
+}
+
+// Drops any overshoot ahead of `to_level`, so that vector code can do that part.
+pub inline fn clamped(light: i32) -> u16 {
+  tested claim to_level(result) == to_level(light)
+
+  u16(light.clamp(0, white))
+}
+
+fn byte_table(shift: Int) -> [[u8; 64]; 4] {
+  var quarters = [[u8(0); 64]; 4]
+  for level in 0..256 {
+    quarters[level / 64][level % 64] = u8.wrap((Int(light_by_level[level]) - middle) >> shift)
+  }
+
+  quarters
 }
 
 fn light_table() -> [u16; 256] {

@@ -41,15 +41,7 @@ test "a scan that ends early gives no picture" {
 }
 
 fn most_rows_in_band(source_height: Int, target_height: Int) -> Int {
-  var scaler = gray_scaler(source_height, target_height), most = 0
-  for _ in 0..source_height {
-    scaler.start_rows()  // The band is at its fullest after this, which add_row does first.
-    most = max(most, scaler.band.size)
-    scaler.add_row([0, 255])
-  }
-
-  expect scaler.band.size == 0
-  most
+  gray_scaler(source_height, target_height).region.band_rows
 }
 
 test "shrinking never holds more than six unfinished rows" {

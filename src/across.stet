@@ -1,0 +1,274 @@
+// The pass across, for 16 rows at once, with each row in a lane.
+//
+// A processor's quickest multiplication takes a pair of i16s by another pair, and adds the products
+// to an i32. A weight has 30 bits, so it's split into a high and a low part, which are summed
+// apart. The sums are exact. They use wrapping operators only because that instruction does, and
+// the comments on `Split` say why they fit.
+
+import ./decode { Block, Lanes, Pairs, block_rows, chunk_size }
+import ./image { Layout }
+import ./kernel { Kernel, fraction_bits }
+
+// The filtered light of 48 neighboring samples, less `light.middle`. Overshoot is kept, since the
+// pass down may cancel it.
+pub type Tile = [Lanes; tile_size]
+pub const tile_size = 48
+
+// Where the weights are split. The low parts' sum carries into the high parts' after each step, and
+// a step is as long as an i32 allows: `2 * pairs` products of at most 2^(low_bits - 1) and 2^15. So
+// fewer low bits mean fewer carries, but then a large weight's high part may not fit.
+table Split | pairs: Int {
+  at_bit_16 | 1
+  at_bit_15 | 2
+  at_bit_14 | 4
+}
+
+inline fn low_bits(pairs: Int) -> Int { 17 - pairs.bit_width() }
+
+// The kernels of a run of output columns, laid out for the pass across. All of them are padded with
+// zeros to the same number of steps, so that the loop's branches are easy to predict.
+pub type Columns {
+  layout: Layout,
+  // The samples in an output row.
+  pub readonly row_size: Size,
+  split: Split,
+  steps: Count,
+  // The first chunk of a source row that's needed, and how many are needed at once.
+  first_chunk: Size,
+  ring_chunks: Count,
+  // Multiplying the low parts' sum by this pair gives its carry. It isn't a constant, or the
+  // compiler would turn that one instruction into three.
+  carry_factor: i32,
+  couples: List<Couple>,
+  // For each couple and each pair of pixels, the weights of its first column and then its second.
+  weights: List<PairWeights>,
+}
+
+type Count = Int where 1 <= it < 1 << 24
+
+// Two columns are filtered together, so that neither has to wait for its own multiplications.
+// `places` are where their pixels start in the ring, once the chunks before `chunk_end` are in it.
+data Couple { places: [u32; 2], chunk_end: u32 }
+
+// Each half of a number is a part of one pixel's weight, in the same order as in `Pairs`.
+data PairWeights { high: i32, low: i32 }
+
+// The chunks of a block that were decoded last. It's a ring, so that it stays in the cache, and it
+// ends with a copy of its start, so that a step never has to wrap around.
+pub type Window { ring: List<Pairs>, next_chunk: Size = 0, next_place: Size = 0 }
+
+// The longest step has 4 pairs of 3 channels, and its first pair is always inside the ring.
+const ring_margin = 9
+
+pub fn Columns.new(kernels: [Kernel], layout: Layout) -> Columns {
+  require kernels.size > 0
+
+  var longest = 0, widest_gap = 0
+  for x, column in kernels {
+    longest = max(longest, column.end().ceil_div(2) - column.first / 2)
+    if x > 0 {
+      widest_gap = max(widest_gap, column.first / 2 - kernels[x - 1].first / 2)
+    }
+  }
+
+  split = best_split(kernels, longest)
+  pairs = longest.round_up(split.pairs)
+  var columns = Columns {
+    layout,
+    row_size: kernels.size * layout.channels,
+    split,
+    steps: pairs / split.pairs,
+    first_chunk: kernels[0].first / 2 * layout.channels / chunk_size,
+    ring_chunks: ((pairs + widest_gap) * layout.channels).ceil_div(chunk_size) + 1,
+    carry_factor: joined(0, 1 << (16 - low_bits(split.pairs))),
+    couples: [],
+    weights: [],
+  }
+
+  columns.weights.reserve_exact(kernels.size.round_up(2) * pairs)
+  for x in 0..kernels.size by 2 {
+    columns.add_couple(kernels[x], kernels[min(x + 1, kernels.size - 1)])
+  }
+
+  columns
+}
+
+// `longest` is the most pairs that a kernel touches. Long steps would add too much padding to a
+// few.
+fn best_split(kernels: [Kernel], longest: Int) -> Split {
+  if longest > 6 and kernels.all(column => Split.at_bit_14.fits(column)) { return :at_bit_14 }
+  if kernels.all(column => Split.at_bit_15.fits(column)) { :at_bit_15 } else { :at_bit_16 }
+}
+
+// Each high part has to be an i16. A kernel at most doubles a light, so with 15 low bits or more,
+// the high parts' sum then fits an i32. With 14, it needs one for the even pairs and another for
+// the odd pairs, which also takes the carries and the rounding.
+fn Split.fits(self, column: Kernel) -> Bool {
+  var totals = [0; 2], largest = 0
+  for at, weight in column.weights {
+    high = parts(weight, low_bits(@pairs)).0.abs()
+    largest = max(largest, high)
+    totals[(at + column.first % 2) / 2 % 2] += high
+  }
+
+  largest < 1 << 15
+    and (self is not :at_bit_14 or max(totals[0], totals[1]) + column.weights.size + 4 < 1 << 16)
+}
+
+// Returns a weight's high and low parts. The low one may be negative.
+inline fn parts(weight: i32, bits: Int) -> (Int, Int) {
+  high = (Int(weight) + (1 << (bits - 1))) >> bits
+  (high, weight - (high << bits))
+}
+
+fn joined(first: Int, second: Int) -> i32 { i32((second << 16) | (first & 0xffff)) }
+
+fn Columns.add_couple(edit self, left: Kernel, right: Kernel) {
+  pairs = @steps * @split.pairs
+  @couples.push(Couple {
+    places: [@place_of(left), @place_of(right)],
+    chunk_end: u32(((right.first / 2 + pairs) * @layout.channels).ceil_div(chunk_size)),
+  })
+
+  bits = low_bits(@split.pairs)
+  for pair in 0..pairs {
+    @weights.push(pair_weights(left, pair, bits))
+    @weights.push(pair_weights(right, pair, bits))
+  }
+}
+
+fn Columns.place_of(self, column: Kernel) -> u32 {
+  start = column.first / 2 * @layout.channels - @first_chunk * chunk_size
+  u32(start % (@ring_chunks * chunk_size))
+}
+
+// A pair starts at an even pixel, so a kernel may be padded before its first weight too.
+inline fn pair_weights(column: Kernel, pair: Int, bits: Int) -> PairWeights {
+  at = 2 * pair - column.first % 2
+  first = parts(column.weights.get(at) else 0, bits)
+  second = parts(column.weights.get(at + 1) else 0, bits)
+  PairWeights { high: joined(first.0, second.0), low: joined(first.1, second.1) }
+}
+
+pub fn Columns.tile_count(self) -> Size { @row_size.ceil_div(tile_size) }
+
+pub fn Columns.new_window(self) -> Window {
+  Window { ring: List.filled(@ring_chunks * chunk_size + ring_margin, [i32(0); block_rows]) }
+}
+
+// Filters a block's tile `number`. A block's tiles have to be filtered in order, with one window.
+pub fn Columns.filter(self, block: Block, number: u32, edit window: Window, edit tile: Tile) {
+  if number == 0 { (window.next_chunk, window.next_place) = (@first_chunk, 0) }
+
+  match (@layout, @split) {
+    (:gray, :at_bit_16) => filter_tile<1, 1>(self, block, number, edit window, edit tile)
+    (:gray, :at_bit_15) => filter_tile<1, 2>(self, block, number, edit window, edit tile)
+    (:gray, :at_bit_14) => filter_tile<1, 4>(self, block, number, edit window, edit tile)
+    (:rgb, :at_bit_16) => filter_tile<3, 1>(self, block, number, edit window, edit tile)
+    (:rgb, :at_bit_15) => filter_tile<3, 2>(self, block, number, edit window, edit tile)
+    (:rgb, :at_bit_14) => filter_tile<3, 4>(self, block, number, edit window, edit tile)
+  }
+}
+
+simd fn filter_tile<channels, pairs>(
+  columns: Columns,
+  block: Block,
+  number: u32,
+  edit window: Window,
+  edit tile: Tile,
+) {
+  tile_couples = tile_size / (2 * channels)
+  first = Int(number) * tile_couples
+  for x in 0..min(tile_couples, columns.couples.size - first) {
+    couple = columns.couples[first + x]
+    while window.next_chunk < couple.chunk_end { window.advance<channels>(block) }
+
+    weights = columns.weights.chunk(first + x, 2 * pairs * columns.steps)
+    sums = filter_couple<channels, pairs>(window.ring, couple, weights, columns.carry_factor)
+    for at in 0..2 * channels { tile[2 * channels * x + at] = sums[at] }
+  }
+}
+
+inline fn Window.advance<channels>(edit self, block: Block) {
+  ring_size = @ring.size - ring_margin
+  end = @next_place + chunk_size
+  decode.chunk<channels>(block, @next_chunk, edit @ring[@next_place..end])
+  if @next_place == 0 {
+    for at in 0..ring_margin { @ring[ring_size + at] = @ring[at] }
+  }
+
+  @next_chunk += 1
+  @next_place = if end == ring_size { 0 } else { end }
+}
+
+// Returns the rounded sums for each channel of a couple's first column, and then of its second.
+inline fn filter_couple<channels, pairs>(
+  ring: [Pairs],
+  couple: Couple,
+  weights: [PairWeights],
+  carry_factor: i32,
+) -> [Lanes; 2 * channels] {
+  // A low sum starts each step from 1 to 65,536 below zero, which leaves just room for the largest
+  // step. `odd` starts with what that takes away in all, and with a half for the rounding.
+  bits = low_bits(pairs)
+  steps = weights.size / (2 * pairs)
+  odd_start = i32((steps << (16 - bits)) + (1 << (fraction_bits - bits - 1)))
+  var low = [[i32(-65_536); block_rows]; 2 * channels]
+  var even = [[i32(0); block_rows]; 2 * channels], odd = [[odd_start; block_rows]; 2 * channels]
+
+  ring_size = ring.size - ring_margin
+  var places = [Int(couple.places[0]), Int(couple.places[1])], at: Size = 0
+  loop {
+    step = weights[at..at + 2 * pairs]
+    for side in 0..2 {
+      lights = ring[places[side]..places[side] + pairs * channels]
+      for pair in 0..pairs {
+        for channel in 0..channels {
+          sum = side * channels + channel
+          pair_lights = lights[pair * channels + channel]
+          add_products(edit low[sum], pair_lights, step[2 * pair + side].low)
+          if pair % 2 == 0 {
+            add_products(edit even[sum], pair_lights, step[2 * pair + side].high)
+          } else {
+            add_products(edit odd[sum], pair_lights, step[2 * pair + side].high)
+          }
+        }
+      }
+
+      places[side] += pairs * channels
+      if places[side] >= ring_size { places[side] -= ring_size }
+    }
+
+    at += 2 * pairs
+    if at >= weights.size { break }
+
+    for sum in 0..2 * channels {
+      add_products(edit odd[sum], low[sum], carry_factor)
+      for y in 0..block_rows { low[sum][y] |= -65_536 }
+    }
+  }
+
+  var sums = [[i32(0); block_rows]; 2 * channels]
+  for sum in 0..2 * channels {
+    for y in 0..block_rows {
+      rest = odd[sum][y] +% (low[sum][y] >> bits)
+      sums[sum][y] = if bits == 14 {
+        (even[sum][y] >> 16) +% (((even[sum][y] & 0xffff) +% rest) >> 16)
+      } else {
+        (even[sum][y] +% rest) >> (fraction_bits - bits)
+      }
+    }
+  }
+
+  sums
+}
+
+// This is one instruction, as long as the two products are added to each other first.
+inline fn add_products(edit sums: Lanes, pairs: Pairs, weights: i32) {
+  for y in 0..block_rows {
+    products = (low_half(pairs[y]) * low_half(weights)) +% ((pairs[y] >> 16) * (weights >> 16))
+    sums[y] = sums[y] +% products
+  }
+}
+
+inline fn low_half(pair: i32) -> i32 { i32(i16.wrap(pair)) }
