@@ -11,6 +11,7 @@ pub module
 import ./src/image
 import ./src/kernel
 import ./src/scaler
+import ./src/whole
 
 pub type Side = kernel.Side
 
@@ -35,10 +36,6 @@ pub fn thumbnail(source: Image, frame: Dimensions) -> Image {
 pub fn scale(source: Image, target: Dimensions) -> Image {
   tested claim result.dimensions == target and result.layout == source.layout
 
-  var scaling = Scaler(source.dimensions, target, source.layout)
-  for y in 0..source.dimensions.height {
-    scaling.add_row(source.row(y)) catch _ { panic("an image's rows fit its dimensions") }
-  }
-
-  scaling.finish() catch _ { panic("every row was added") }
+  pixels = whole.scale(source, target)
+  Image(target, source.layout, pixels) catch _ { panic("the pixels were made for the target") }
 }

@@ -12,7 +12,7 @@ import ./kernel { Kernel }
 // Every call on a Region has to be given the columns and rows that it was made for.
 pub type Region {
   // The first source row of the next block.
-  pub readonly top: Size,
+  top: Size,
   pub readonly rows_finished: Size = 0,
   pub readonly band_rows: Size,
   // The sums of the unfinished rows, one tile after another.
