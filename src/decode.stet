@@ -31,6 +31,9 @@ pub simd fn chunk<channels>(block: Block, number: Size, edit lights: [Pairs]) {
   start = number * chunk_bytes
   if start + (block_rows - 1) * block.row_size + load_bytes <= block.pixels.size {
     convert<channels>(block.pixels[start..], block.row_size, edit lights)
+    for y in 0..block_rows {
+      block.pixels.prefetch(start + y * block.row_size + 2 * load_bytes)
+    }
   } else {
     padded_chunk<channels>(block, start, edit lights)
   }

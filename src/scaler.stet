@@ -1,22 +1,23 @@
-// Scales a picture as its rows arrive. They wait until there's a block of them.
+// Scales a picture as its rows arrive. They wait until there's a batch of them to filter.
 
-import ./across { Columns }
-import ./decode { Block, block_rows }
+import ./decode { block_rows }
 import ./image { Dimensions, Image, Layout, WrongByteCount }
-import ./kernel { Kernel }
-import ./region { Region }
+import ./strips { Strips }
 
 pub type Scaler {
   source: Dimensions,
   target: Dimensions,
   layout: Layout,
-  columns: Columns,
-  rows: List<Kernel>,
-  region: Region,
-  waiting: List<u8> = [],
   rows_added: Size = 0,
-  pixels: List<u8>,
+  // Room for a batch of rows, of which `bytes_waiting` are filled.
+  batch: List<u8>,
+  bytes_waiting: Size = 0,
+  strips: Strips,
 }
+
+// A batch is the fewest blocks that read and write this many bytes. A smaller one isn't worth
+// sharing among cores, and a much larger one falls out of the cache.
+const batch_bytes = 1 << 17
 
 pub data WrongRowCount { expected: Int, found: Int }
 
@@ -30,11 +31,17 @@ pub fn Scaler.new(source: Dimensions, target: Dimensions, layout: Layout) -> Sca
   tested claim result.source == source and result.target == target and result.layout == layout
   tested claim result.rows_added == 0
 
-  columns = Columns(kernel.for_axis(source.width, target.width), layout)
-  rows = kernel.for_axis(source.height, target.height)
-  region = Region(columns, rows)
-  pixels = List.filled(columns.row_size * target.height, u8(0))
-  Scaler { source, target, layout, columns, rows, region, pixels }
+  row_size = source.width * layout.channels
+  written_per_row = target.width * layout.channels * target.height / source.height
+  batch_rows = batch_bytes.ceil_div(row_size + written_per_row).round_up(block_rows)
+  strip_count = if batch_rows >= source.height + block_rows { 1 } else { strips.count_for(target) }
+  Scaler {
+    source,
+    target,
+    layout,
+    batch: List.filled(min(batch_rows, source.height) * row_size, u8(0)),
+    strips: Strips(source, target, layout, strip_count),
+  }
 }
 
 // Takes the source's next row, starting from the top. A row that's refused changes nothing.
@@ -51,9 +58,13 @@ pub fn Scaler.add_row(edit self, row: [u8]) fails WrongByteCount | WrongRowCount
     fail WrongRowCount { expected: @source.height, found: @rows_added + 1 }
   }
 
-  @waiting.extend(row)
+  copy_row(row, edit @batch, @bytes_waiting)
+  @bytes_waiting += row.size
   @rows_added += 1
-  if @rows_added % block_rows == 0 or @rows_added == @source.height { @filter_waiting() }
+  if @bytes_waiting == @batch.size or @rows_added == @source.height {
+    @strips.add_rows(@batch[..@bytes_waiting], @rows_added)
+    @bytes_waiting = 0
+  }
 }
 
 // Returns the scaled picture. It fails if any of the source's rows haven't been added.
@@ -67,12 +78,22 @@ pub fn Scaler.finish(take self) -> Image fails WrongRowCount {
     fail WrongRowCount { expected: @source.height, found: @rows_added }
   }
 
-  Image(@target, @layout, take @pixels) catch _ { panic("the last source row finishes every row") }
+  pixels = (take @strips).finish()
+  Image(@target, @layout, pixels) catch _ { panic("the pixels were made for the target") }
 }
 
-fn Scaler.filter_waiting(edit self) {
-  block = Block { pixels: @waiting, row_size: @source.width * @layout.channels }
-  start = @region.rows_finished * @columns.row_size
-  @region.add_block(@columns, @rows, block, edit @pixels[start..])
-  @waiting.clear()
+// Other cores have just read the batch, so each line of it has to be fetched back from them.
+// Writing a whole line at a time keeps more of those fetches going at once than `copy_from` does.
+simd fn copy_row(row: [u8], edit batch: [u8], start: Size) {
+  edit to = batch[start..start + row.size]
+  var at = min(start.round_up(64) - start, row.size)
+  to[..at].copy_from(row[..at])
+  while at + 64 <= row.size {
+    var line = [u8(0); 64]
+    for k in 0..64 { line[k] = row[at + k] }
+    for k in 0..64 { to[at + k] = line[k] }
+    at += 64
+  }
+
+  to[at..].copy_from(row[at..])
 }

@@ -41,7 +41,7 @@ test "a scan that ends early gives no picture" {
 }
 
 fn most_rows_in_band(source_height: Int, target_height: Int) -> Int {
-  gray_scaler(source_height, target_height).region.band_rows
+  gray_scaler(source_height, target_height).strips.band_rows()
 }
 
 test "shrinking never holds more than six unfinished rows" {
@@ -50,4 +50,10 @@ test "shrinking never holds more than six unfinished rows" {
   }
 
   for target in [1, 7, 100, 2999] { expect most_rows_in_band(3000, target) <= 6 }
+}
+
+test "a batch is one block of long rows, or a little over 128 KB of short ones" {
+  (width, rows) = each((8000, 16), (2400, 32), (100, 448))
+  scaler = Scaler(Dimensions(width, 3000), Dimensions(1, 1), :rgb)
+  expect scaler.batch.size == rows * width * 3
 }
