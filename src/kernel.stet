@@ -1,6 +1,7 @@
 // Works out the integer Lanczos weights that make each output column or row from the source's.
 
 import math { pi }
+import parallel
 
 // Weights are fractions of `one`. The usual 14 bits aren't enough here: a 100-fold reduction shares
 // them among 600 pixels, and near black one level is only 1/3,300 of white's light.
@@ -26,9 +27,14 @@ pub fn Kernel.end(self) -> Int { @first + @weights.size }
 
 // Returns a kernel for each of `target` pixels. Neither `first` nor `end` ever moves backward.
 pub fn for_axis(source: Side, target: Side) -> List<Kernel> {
-  claim result.size == target
+  tested claim result.size == target
 
-  List.filled_by(target, position => for_pixel(source, target, position))
+  // A short axis takes less time than waking the other cores would.
+  if max(source, target) < 256 {
+    return List.filled_by(target, position => for_pixel(source, target, position))
+  }
+
+  parallel.filled_by(target, position => for_pixel(source, target, position))
 }
 
 fn for_pixel(source: Side, target: Side, position: Int) -> Kernel {
@@ -47,20 +53,40 @@ fn for_pixel(source: Side, target: Side, position: Int) -> Kernel {
   first = max(min(low, source - 1 - mirror_reach), 0)
   end = min(max(high, mirror_reach + 1), source)
 
-  var shares = List.filled(end - first, 0.0)
-  for pixel in low..high {
-    distance = F64((2 * pixel + 1) * target - center) / F64(curve_unit)
-    shares[mirrored(pixel, source) - first] += curve(distance)
+  var shares = curve_values((2 * low + 1) * target - center, 2 * target, curve_unit, high - low)
+
+  // Near an edge, the shares past it go to their mirror images.
+  if low != first or high != end {
+    var folded = List.filled(end - first, 0.0)
+    for at, share in shares { folded[mirrored(low + at, source) - first] += share }
+    shares = folded
   }
 
   // allow(slow-guard): The weights are checked once, and then used for every row or column.
   Kernel { first, weights: to_weights(shares) }
 }
 
-fn curve(distance: F64) -> F64 {
-  if distance == 0.0 { return 1.0 }
+// Returns the curve at `count` distances, which go up by `step` from `start`, all over `unit`.
+// Those are whole numbers under 2^53, so floats add them exactly.
+simd fn curve_values(start: Int, step: Int, unit: Int, count: Size) -> List<F64> {
+  var values = List.filled(count.round_up(8), 0.0)
+  for at in 0..values.size by 8 {
+    var row = [0.0; 8]
+    for k in 0..8 {
+      row[k] = curve((F64(start) + F64(step) * (F64(at) + F64(k))) / F64(unit))
+    }
+
+    for k in 0..8 { values[at + k] = row[k] }
+  }
+
+  values.truncate(count)
+  values
+}
+
+inline fn curve(distance: F64) -> F64 {
   angle = pi * distance
-  F64(lobes) * angle.sin() * (angle / F64(lobes)).sin() / (angle * angle)
+  value = F64(lobes) * angle.sin() * (angle / F64(lobes)).sin() / (angle * angle)
+  if distance == 0.0 { 1.0 } else { value }
 }
 
 // Past an edge, the picture continues as its mirror image, about the center of the last pixel.
@@ -87,6 +113,7 @@ fn to_weights(shares: [F64]) -> List<i32> {
   for share in shares { total += share }
 
   var weights = List<i32>(), running = 0.0, given = 0
+  weights.reserve_exact(shares.size)
   for share in shares[..shares.size - 1] {
     running += share
     due = (running / total * F64(one)).round().to_int() else panic("the shares total at least 0.9")

@@ -2,6 +2,7 @@
 
 import lanczos { Dimensions, Image, Layout, Scaler }
 import ../demo/engravings { stamp }
+import ../src/kernel
 import ./pictures { Noise, Small, noisy }
 import ./plain
 
@@ -36,4 +37,25 @@ test "so does a long, thin picture, either way up" {
   (from, to) = each((3000, 1), (3000, 57), (1500, 420), (700, 699), (3, 500))
   expect_same_as_plain(noisy(Dimensions(from, 3), layout, :any_level, 1), Dimensions(to, 2))
   expect_same_as_plain(noisy(Dimensions(3, from), layout, :any_level, 2), Dimensions(2, to))
+}
+
+type Length = Int where 1 <= it <= 3000
+
+fn expect_plain_weights(source: Int, target: Int) {
+  found = kernel.for_axis(source, target).map(each_kernel => plain.Kernel {
+    first: each_kernel.first,
+    weights: each_kernel.weights.map(weight => Int(weight)),
+  })
+
+  expect found == plain.kernels(source, target)
+}
+
+test "the weights are the plain filter's, to the last bit" (source: Length, target: Length) {
+  expect_plain_weights(source, target)
+}
+
+test "and so are those of every short axis" {
+  for source in 1..=20 {
+    for target in 1..=20 { expect_plain_weights(source, target) }
+  }
 }
