@@ -52,9 +52,9 @@ test "a flat row stays exactly as it was" (source: Width, target: Width, level: 
 }
 
 // Rows are white just where a weight's high part, or its low part, is positive or is negative.
-fn expect_extremes_exact(column: Kernel) {
+fn expect_extremes_exact(column: Kernel, layout: Layout) {
   split = Columns([column], :gray).split
-  expect_exact([column], column.end(), each(Layout.all), (x, y) => {
+  expect_exact([column], column.end(), layout, (x, y) => {
     (high, low) = parts(column.weights.get(x - column.first) else 0, low_bits(split.pairs))
     part = if y % 2 == 0 { high } else { low }
     if (part > 0) == (y / 2 % 2 == 0) { 255 } else { 0 }
@@ -63,11 +63,12 @@ fn expect_extremes_exact(column: Kernel) {
 
 test "the rows that give a kernel its largest sums don't overflow them" {
   source = each(5, 10, 11, 18, 24, 36, 41, 71, 530)
-  for column in kernel.for_axis(source, 10) { expect_extremes_exact(column) }
+  layout = each(Layout.all)
+  for column in kernel.for_axis(source, 10) { expect_extremes_exact(column, layout) }
 }
 
 test "nor do those of a very long kernel" {
-  expect_extremes_exact(kernel.for_axis(each(19_000, 40_000), 1)[0])
+  expect_extremes_exact(kernel.for_axis(each(19_000, 40_000), 1)[0], each(Layout.all))
 }
 
 test "a step has room for low parts that are all as large as they can be" {
@@ -82,7 +83,7 @@ test "a step has room for low parts that are all as large as they can be" {
 
   column = kernel.with_weights(weights)
   expect Columns([column], :gray).split == split
-  expect_extremes_exact(column)
+  expect_extremes_exact(column, each(Layout.all))
 }
 
 test "the split follows the reduction" {
