@@ -69,18 +69,42 @@ inline fn convert<channels>(pixels: [u8], row_size: Size, edit lights: [Pairs]) 
   }
 
   for x in 0..chunk_size / 2 {
-    levels = to_bytes(columns[x])
-    low = to_words(look_up(light.low_bytes, levels))
-    high = to_words(look_up(light.high_bytes, levels))
-    var even = [i32(0); block_rows], odd = [i32(0); block_rows]
-    for y in 0..block_rows {
-      even[y] = i32.wrap((low[y] & 0x00ff_00ff) | ((high[y] <<% 8) & 0xff00_ff00))
-      odd[y] = i32.wrap(((low[y] >> 8) & 0x00ff_00ff) | (high[y] & 0xff00_ff00))
-    }
-
-    lights[2 * x] = even
-    lights[2 * x + 1] = odd
+    both = lights_of(columns[x])
+    lights[2 * x] = both[0]
+    lights[2 * x + 1] = both[1]
   }
+}
+
+// Converts the pair in each word's even bytes, and the one in its odd bytes.
+inline fn lights_of(words: [u32; 16]) -> [Pairs; 2] {
+  claim same as one_at_a_time
+
+  // AVX2's shuffles reach only 16 bytes, so they take twice as long as plain lookups. A caller's
+  // unverified build answers false to both questions, and should still get the code for AVX-512.
+  if has_x86_vectors() and not has_avx512() { one_at_a_time(words) } else { by_shuffles(words) }
+}
+
+inline fn one_at_a_time(words: [u32; 16]) -> [Pairs; 2] {
+  var both = [[i32(0); block_rows]; 2]
+  for y in 0..block_rows {
+    both[0][y] = light.pair(u8.wrap(words[y]), u8.wrap(words[y] >> 16))
+    both[1][y] = light.pair(u8.wrap(words[y] >> 8), u8.wrap(words[y] >> 24))
+  }
+
+  both
+}
+
+inline fn by_shuffles(words: [u32; 16]) -> [Pairs; 2] {
+  levels = to_bytes(words)
+  low = to_words(look_up(light.low_bytes, levels))
+  high = to_words(look_up(light.high_bytes, levels))
+  var both = [[i32(0); block_rows]; 2]
+  for y in 0..block_rows {
+    both[0][y] = i32.wrap((low[y] & 0x00ff_00ff) | ((high[y] <<% 8) & 0xff00_ff00))
+    both[1][y] = i32.wrap(((low[y] >> 8) & 0x00ff_00ff) | (high[y] & 0xff00_ff00))
+  }
+
+  both
 }
 
 // Sorts a chunk's levels into words that have one pair in their even bytes, and the next in their

@@ -16,6 +16,11 @@ pub const high_bytes: [[u8; 64]; 4] = byte_table(8)
 
 pub inline fn from_level(level: u8) -> u16 { light_by_level[level] }
 
+// Returns two levels' lights less `middle`, as the i16s in the low and high halves of a number.
+pub inline fn pair(first: u8, second: u8) -> i32 {
+  i32.wrap((u32(from_level(first)) | (u32(from_level(second)) << 16)) ^ 0x8000_8000)
+}
+
 // Returns the nearest level. A filter overshoots beside a sharp edge, so the light can be less than
 // black's or more than white's.
 pub inline fn to_level(light: Int) -> u8 {
