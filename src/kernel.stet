@@ -37,6 +37,8 @@ pub fn for_axis(source: Side, target: Side) -> List<Kernel> {
   parallel.filled_by(target, position => for_pixel(source, target, position))
 }
 
+const piece_size = 1024
+
 fn for_pixel(source: Side, target: Side, position: Int) -> Kernel {
   require 0 <= position < target
 
@@ -53,13 +55,20 @@ fn for_pixel(source: Side, target: Side, position: Int) -> Kernel {
   first = max(min(low, source - 1 - mirror_reach), 0)
   end = min(max(high, mirror_reach + 1), source)
 
-  var shares = curve_values((2 * low + 1) * target - center, 2 * target, curve_unit, high - low)
-
-  // Near an edge, the shares past it go to their mirror images.
-  if low != first or high != end {
-    var folded = List.filled(end - first, 0.0)
-    for at, share in shares { folded[mirrored(low + at, source) - first] += share }
-    shares = folded
+  start = (2 * low + 1) * target - center
+  var shares = List<F64>()
+  if low == first and high == end {
+    shares = curve_values(start, 2 * target, curve_unit, high - low)
+  } else {
+    // The shares past an edge go to their mirror images. There can be six for each source pixel, so
+    // they're worked out a piece at a time.
+    shares = List.filled(end - first, 0.0)
+    for done in 0..high - low by piece_size {
+      count = min(piece_size, high - low - done)
+      for at, share in curve_values(start + 2 * target * done, 2 * target, curve_unit, count) {
+        shares[mirrored(low + done + at, source) - first] += share
+      }
+    }
   }
 
   // allow(slow-guard): The weights are checked once, and then used for every row or column.

@@ -59,3 +59,7 @@ test "and so are those of every short axis" {
     for target in 1..=20 { expect_plain_weights(source, target) }
   }
 }
+
+test "and of kernels that reach thousands of pixels past the edges" {
+  expect_plain_weights(5000, each(1, 2, 7))
+}
