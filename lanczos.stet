@@ -26,15 +26,15 @@ pub type WrongRowCount = scaler.WrongRowCount
 
 // Shrinks a picture to fit in `frame`, and keeps its shape. One that fits already is left as it is.
 pub fn thumbnail(source: Image, frame: Dimensions) -> Image {
-  tested claim result.dimensions.width <= min(frame.width, source.dimensions.width)
-  tested claim result.dimensions.height <= min(frame.height, source.dimensions.height)
+  claim result.dimensions.width <= min(frame.width, source.dimensions.width)
+  claim result.dimensions.height <= min(frame.height, source.dimensions.height)
 
   scale(source, source.dimensions.fit_within(frame))
 }
 
 // Scales a picture to exactly `target`, which may be larger or have another shape.
 pub fn scale(source: Image, target: Dimensions) -> Image {
-  tested claim result.dimensions == target and result.layout == source.layout
+  claim result.dimensions == target and result.layout == source.layout
 
   pixels = whole.scale(source, target)
   Image(target, source.layout, pixels) catch _ { panic("the pixels were made for the target") }

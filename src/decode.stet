@@ -1,6 +1,5 @@
 // Converts 16 rows at once to light, and turns them so that each row has a lane of a vector.
 
-import hint
 import ./light
 
 pub const block_rows = 16
@@ -43,7 +42,6 @@ pub simd fn chunk<channels>(block: Block, number: Size, edit lights: [Pairs]) {
 simd fn padded_chunk<channels>(block: Block, start: Size, edit lights: [Pairs]) {
   require lights.size == chunk_size
 
-  hint.no_inline()
   var padded = [u8(0); block_rows * load_bytes]
   for y in 0..block_rows {
     from = y * block.row_size + start

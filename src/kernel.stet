@@ -27,7 +27,7 @@ pub fn Kernel.end(self) -> Int { @first + @weights.size }
 
 // Returns a kernel for each of `target` pixels. Neither `first` nor `end` ever moves backward.
 pub fn for_axis(source: Side, target: Side) -> List<Kernel> {
-  tested claim result.size == target
+  claim result.size == target
 
   // A short axis takes less time than waking the other cores would.
   if max(source, target) < 256 {

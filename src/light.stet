@@ -32,7 +32,7 @@ pub inline fn to_level(light: Int) -> u8 {
 
 // Drops any overshoot ahead of `to_level`, so that vector code can do that part.
 pub inline fn clamped(light: i32) -> u16 {
-  tested claim to_level(result) == to_level(light)
+  claim to_level(result) == to_level(light)
 
   u16(light.clamp(0, white))
 }

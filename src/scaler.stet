@@ -28,8 +28,8 @@ WrongRowCount is Shown {
 }
 
 pub fn Scaler.new(source: Dimensions, target: Dimensions, layout: Layout) -> Scaler {
-  tested claim result.source == source and result.target == target and result.layout == layout
-  tested claim result.rows_added == 0
+  claim result.source == source and result.target == target and result.layout == layout
+  claim result.rows_added == 0
 
   row_size = source.width * layout.channels
   written_per_row = target.width * layout.channels * target.height / source.height
@@ -48,9 +48,9 @@ pub fn Scaler.new(source: Dimensions, target: Dimensions, layout: Layout) -> Sca
 pub fn Scaler.add_row(edit self, row: [u8]) fails WrongByteCount | WrongRowCount {
   spec has_room = old @rows_added < old @source.height
 
-  tested claim succeeds == (row.size == old @source.width * old @layout.channels and has_room)
-  tested claim if succeeds { @rows_added == old @rows_added + 1 } else { identical(self, old self) }
-  tested claim @source == old @source and @target == old @target and @layout == old @layout
+  claim succeeds == (row.size == old @source.width * old @layout.channels and has_room)
+  claim if succeeds { @rows_added == old @rows_added + 1 } else { identical(self, old self) }
+  claim @source == old @source and @target == old @target and @layout == old @layout
 
   expected = @source.width * @layout.channels
   if row.size != expected { fail WrongByteCount { expected, found: row.size } }
@@ -69,8 +69,8 @@ pub fn Scaler.add_row(edit self, row: [u8]) fails WrongByteCount | WrongRowCount
 
 // Returns the scaled picture. It fails if any of the source's rows haven't been added.
 pub fn Scaler.finish(take self) -> Image fails WrongRowCount {
-  tested claim succeeds == (old @rows_added == old @source.height)
-  tested claim if succeeds {
+  claim succeeds == (old @rows_added == old @source.height)
+  claim if succeeds {
     result.dimensions == old @target and result.layout == old @layout
   }
 

@@ -30,6 +30,8 @@ fn scale_in_runs(source: Image, target: Dimensions, runs: Int) -> List<u8> {
 
   var pixels = List.filled(columns.row_size * target.height, u8(0))
   tops = List.filled_by(runs + 1, run => run * target.height / runs)
+
+  // allow(slow-guard): There's only one bound to check for each run.
   parallel.parts(edit pixels, tops.map(top => top * columns.row_size), (run, edit levels) => {
     scale_run(source, columns, rows[tops[run]..tops[run + 1]], edit levels)
   })
