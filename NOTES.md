@@ -11,6 +11,7 @@
 4. No sample is more than one level in 255 from what the same filter gives in floating point.
 5. A scan of a few tens of megapixels takes a few seconds at most, with only a band of intermediate rows in memory.
 6. Pixels that don't fit their stated size are refused. They're never padded, cut off or made into a wrong picture.
+7. The result is the same to the byte, whole or by rows, on any processor and any number of cores.
 
 ## Other rules
 - The side of a thumbnail that doesn't fill its frame is rounded to the nearest pixel, and is never less than one, however thin the scan is.
