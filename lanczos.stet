@@ -26,8 +26,15 @@ pub type WrongRowCount = scaler.WrongRowCount
 
 // Shrinks a picture to fit in `frame`, and keeps its shape. One that fits already is left as it is.
 pub fn thumbnail(source: Image, frame: Dimensions) -> Image {
-  claim result.dimensions.width <= min(frame.width, source.dimensions.width)
-  claim result.dimensions.height <= min(frame.height, source.dimensions.height)
+  spec scan = source.dimensions
+
+  claim result.dimensions.width <= min(frame.width, scan.width)
+  claim result.dimensions.height <= min(frame.height, scan.height)
+  claim if scan.width <= frame.width and scan.height <= frame.height {
+    result.dimensions == scan
+  } else {
+    result.dimensions.fills(frame, scan)
+  }
 
   scale(source, source.dimensions.fit_within(frame))
 }

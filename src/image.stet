@@ -47,6 +47,8 @@ pub fn Dimensions.new(width: Int, height: Int) -> Dimensions fails BadDimensions
 pub fn Dimensions.fit_within(self, frame: Dimensions) -> Dimensions {
   claim result.width <= min(@width, frame.width) and result.height <= min(@height, frame.height)
   claim result == self or result.width == frame.width or result.height == frame.height
+  claim if @width <= frame.width and @height <= frame.height { result == self }
+  claim result == self or result.fills(frame, self)
 
   if @width <= frame.width and @height <= frame.height { return self }
 
@@ -55,6 +57,17 @@ pub fn Dimensions.fit_within(self, frame: Dimensions) -> Dimensions {
   } else {
     Dimensions { width: shrunk(@width, frame.height, @height), height: frame.height }
   }
+}
+
+// One side is as long as the frame's, and the other is what that leaves it in `shape`.
+pub spec fn Dimensions.fills(self, frame: Dimensions, shape: Dimensions) -> Bool {
+  (@width == frame.width and is_nearest_side(@height, shape.height * @width, shape.width))
+    or (@height == frame.height and is_nearest_side(@width, shape.width * @height, shape.height))
+}
+
+// The side is within half a pixel of `top / bottom`, or is one pixel where that's less.
+spec fn is_nearest_side(side: Int, top: Int, bottom: Int) -> Bool {
+  2 * (side * bottom - top).abs() <= bottom or (side == 1 and top < bottom)
 }
 
 // Scales a side by `to / from`. Even a very thin picture keeps one pixel.
