@@ -30,6 +30,9 @@ pub inline fn to_level(light: Int) -> u8 {
   level_by_light[light.clamp(0, white)]
 }
 
+// A level comes back from its light as itself.
+pub proof fn round_trip(level: u8) { claim to_level(from_level(level)) == level }
+
 // Drops any overshoot ahead of `to_level`, so that vector code can do that part.
 pub inline fn clamped(light: i32) -> u16 {
   claim to_level(result) == to_level(light)
