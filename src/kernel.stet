@@ -25,9 +25,21 @@ pub type Kernel { pub readonly first: Size, pub readonly weights: List<i32> }
 // Returns the position after the last source pixel that the kernel reads.
 pub fn Kernel.end(self) -> Int { @first + @weights.size }
 
-// Returns a kernel for each of `target` pixels. Neither `first` nor `end` ever moves backward.
+// Neither `first` nor `end` ever moves backward. The ring and the band both rely on that.
+pub spec fn in_order(kernels: [Kernel]) -> Bool {
+  every j in 0..kernels.size {
+    every i in 0..j {
+      kernels[i].first <= kernels[j].first and kernels[i].end() <= kernels[j].end()
+    }
+  }
+}
+
+// Returns a kernel for each of `target` pixels.
 pub fn for_axis(source: Side, target: Side) -> List<Kernel> {
-  claim result.size == target
+  claim result.size == target and in_order(result)
+  claim result[0].first == 0 and every each_kernel in result { each_kernel.end() <= source }
+
+  prove first_of(source, target, 0) == 0 by { unfold first_of }
 
   // A short axis takes less time than waking the other cores would.
   if max(source, target) < 256 {
@@ -41,6 +53,8 @@ const piece_size = 1024
 
 fn for_pixel(source: Side, target: Side, position: Int) -> Kernel {
   require 0 <= position < target
+  claim result.first == first_of(source, target, position)
+  claim result.end() == end_of(source, target, position)
 
   // The axis is 2 * source * target units long, which puts every pixel's center on a whole number.
   // Source pixel i has its center at (2 * i + 1) * target.
@@ -73,6 +87,32 @@ fn for_pixel(source: Side, target: Side, position: Int) -> Kernel {
 
   // allow(slow-guard): The weights are checked once, and then used for every row or column.
   Kernel { first, weights: to_weights(shares) }
+}
+
+// Where `for_pixel` starts and ends a kernel. These are only for the proof of the kernels' order.
+spec fn first_of(source: Side, target: Side, position: Int) -> Int {
+  opaque
+  low = ((2 * position + 1) * source - 6 * max(source, target) - target).floor_div(2 * target) + 1
+  max(min(low, source - 1 - if target > source { lobes } else { 0 }), 0)
+}
+
+spec fn end_of(source: Side, target: Side, position: Int) -> Int {
+  opaque
+
+  claim result <= source
+
+  high = ((2 * position + 1) * source + 6 * max(source, target) - target).ceil_div(2 * target)
+  min(max(high, 1 + if target > source { lobes } else { 0 }), source)
+}
+
+proof fn kernels_move_forward(source: Side, target: Side, i: Int, j: Int) {
+  require 0 <= i <= j
+
+  about first_of(source, target, i), first_of(source, target, j)
+  claim first_of(source, target, i) <= first_of(source, target, j)
+  claim end_of(source, target, i) <= end_of(source, target, j)
+
+  mul_monotonic(i, j, source)
 }
 
 // Returns the curve at `count` distances, which go up by `step` from `start`, all over `unit`.
