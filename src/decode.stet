@@ -15,6 +15,24 @@ pub type Lanes = [i32; block_rows]
 // low half and the second's in its high half, each less `light.middle` so that it's an i16.
 pub type Pairs = Lanes
 
+// The level of a byte of row `y`, which may be past the row's end.
+pub spec fn Block.level(self, y: Int, at: Int) -> u8 { @pixels.get(y * @row_size + at) else 0 }
+
+// Where the first pixel of a row's Pairs `number` has its level. The second's is a pixel later.
+pub spec fn first_byte<channels>(number: Int) -> Int {
+  number / channels * 2 * channels + number % channels
+}
+
+// These are the block's Pairs `number`, counting from the start of its rows.
+pub spec fn Block.has_pairs<channels>(self, number: Int, pairs: Pairs) -> Bool {
+  opaque
+
+  at = first_byte<channels>(number)
+  every y in 0..block_rows {
+    pairs[y] == light.pair(@level(y, at), @level(y, at + channels))
+  }
+}
+
 // The rows are read in chunks of 60 bytes, which is a whole number of pairs in both layouts.
 const chunk_bytes = 60
 pub const chunk_size = chunk_bytes / 2
@@ -26,6 +44,9 @@ const load_bytes = 64
 // its second, and so on.
 pub simd fn chunk<channels>(block: Block, number: Size, edit lights: [Pairs]) {
   require lights.size == chunk_size
+  claim every at in 0..chunk_size {
+    block.has_pairs<channels>(number * chunk_size + at, lights[at])
+  }
 
   start = number * chunk_bytes
   if start + (block_rows - 1) * block.row_size + load_bytes <= block.pixels.size {
@@ -36,14 +57,40 @@ pub simd fn chunk<channels>(block: Block, number: Size, edit lights: [Pairs]) {
   } else {
     padded_chunk<channels>(block, start, edit lights)
   }
+
+  prove is_chunk<channels>(block, start, lights)
+  prove every at in 0..chunk_size {
+    block.has_pairs<channels>(number * chunk_size + at, lights[at])
+  } by {
+    prove first_byte<channels>(number * chunk_size + at) == start + first_byte<channels>(at)
+    unfold block.has_pairs<channels>(number * chunk_size + at, lights[at])
+  }
+}
+
+spec fn is_chunk<channels>(block: Block, start: Int, lights: [Pairs]) -> Bool {
+  require lights.size == chunk_size
+
+  every at in 0..chunk_size {
+    byte = start + first_byte<channels>(at)
+    every y in 0..block_rows {
+      lights[at][y] == light.pair(block.level(y, byte), block.level(y, byte + channels))
+    }
+  }
 }
 
 // Decodes a chunk that runs off the end of the block's pixels.
 simd fn padded_chunk<channels>(block: Block, start: Size, edit lights: [Pairs]) {
   require lights.size == chunk_size
+  claim is_chunk<channels>(block, start, lights)
 
   var padded = [u8(0); block_rows * load_bytes]
   for y in 0..block_rows {
+    invariant every row in 0..block_rows {
+      every at in 0..load_bytes {
+        padded[row * load_bytes + at] == if row < y { block.level(row, start + at) } else { 0 }
+      }
+    }
+
     from = y * block.row_size + start
     if from >= block.pixels.size { break }
     bytes = block.pixels[from..].first_items(load_bytes)
@@ -55,22 +102,64 @@ simd fn padded_chunk<channels>(block: Block, start: Size, edit lights: [Pairs]) 
 
 inline fn convert<channels>(pixels: [u8], row_size: Size, edit lights: [Pairs]) {
   require (block_rows - 1) * row_size + load_bytes <= pixels.size, lights.size == chunk_size
+  claim is_chunk<channels>(Block { pixels, row_size }, 0, lights)
 
+  spec block = Block { pixels, row_size }
   var rows = [[u32(0); 16]; block_rows]
   for y in 0..block_rows {
+    invariant every row in 0..y {
+      every x in 0..chunk_size / 2 { block.has_word<channels>(row, x, rows[row][x]) }
+    }
+
     rows[y] = paired<channels>(pixels[y * row_size..y * row_size + load_bytes])
+    prove every x in 0..chunk_size / 2 { block.has_word<channels>(y, x, rows[y][x]) } by {
+      unfold block.has_word<channels>(y, x, rows[y][x])
+    }
   }
 
   var columns = [[u32(0); block_rows]; 16]
   for x in 0..16 {
-    for y in 0..block_rows { columns[x][y] = rows[y][x] }
+    invariant every column in 0..x {
+      every row in 0..block_rows { columns[column][row] == rows[row][column] }
+    }
+
+    for y in 0..block_rows {
+      invariant every column in 0..x {
+        every row in 0..block_rows { columns[column][row] == rows[row][column] }
+      }
+
+      invariant every row in 0..y { columns[x][row] == rows[row][x] }
+
+      columns[x][y] = rows[y][x]
+    }
   }
 
   for x in 0..chunk_size / 2 {
+    invariant every at in 0..2 * x { block.has_pairs<channels>(at, lights[at]) }
+
     both = lights_of(columns[x])
+    prove every y in 0..block_rows { block.has_word<channels>(y, x, columns[x][y]) }
+    prove block.has_pairs<channels>(2 * x, both[0])
+        and block.has_pairs<channels>(2 * x + 1, both[1]) by {
+      prove both == one_at_a_time(columns[x])
+      unfold Block.has_word
+      unfold Block.has_pairs
+    }
+
     lights[2 * x] = both[0]
     lights[2 * x + 1] = both[1]
   }
+}
+
+// The word has the levels of row `y`'s Pairs `2 * x` in its even bytes, and the next's in the odd.
+spec fn Block.has_word<channels>(self, y: Int, x: Int, word: u32) -> Bool {
+  opaque
+
+  (even, odd) = (first_byte<channels>(2 * x), first_byte<channels>(2 * x + 1))
+  u8.wrap(word) == @level(y, even)
+    and u8.wrap(word >> 16) == @level(y, even + channels)
+    and u8.wrap(word >> 8) == @level(y, odd)
+    and u8.wrap(word >> 24) == @level(y, odd + channels)
 }
 
 // Converts the pair in each word's even bytes, and the one in its odd bytes.
@@ -83,6 +172,11 @@ inline fn lights_of(words: [u32; 16]) -> [Pairs; 2] {
 }
 
 inline fn one_at_a_time(words: [u32; 16]) -> [Pairs; 2] {
+  claim every y in 0..block_rows {
+    result[0][y] == light.pair(u8.wrap(words[y]), u8.wrap(words[y] >> 16))
+      and result[1][y] == light.pair(u8.wrap(words[y] >> 8), u8.wrap(words[y] >> 24))
+  }
+
   var both = [[i32(0); block_rows]; 2]
   for y in 0..block_rows {
     both[0][y] = light.pair(u8.wrap(words[y]), u8.wrap(words[y] >> 16))
@@ -109,6 +203,13 @@ inline fn by_shuffles(words: [u32; 16]) -> [Pairs; 2] {
 // odd bytes.
 inline fn paired<channels>(levels: [u8]) -> [u32; 16] {
   require levels.size == load_bytes
+  claim every x in 0..chunk_size / 2 {
+    (even, odd) = (first_byte<channels>(2 * x), first_byte<channels>(2 * x + 1))
+    u8.wrap(result[x]) == levels[even]
+      and u8.wrap(result[x] >> 16) == levels[even + channels]
+      and u8.wrap(result[x] >> 8) == levels[odd]
+      and u8.wrap(result[x] >> 24) == levels[odd + channels]
+  }
 
   var loaded = [u8(0); 64], sorted = [u8(0); 64]
   for at in 0..64 { loaded[at] = levels[at] }

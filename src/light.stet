@@ -18,6 +18,9 @@ pub inline fn from_level(level: u8) -> u16 { light_by_level[level] }
 
 // Returns two levels' lights less `middle`, as the i16s in the low and high halves of a number.
 pub inline fn pair(first: u8, second: u8) -> i32 {
+  claim i16.wrap(result) == from_level(first) - middle
+  claim result >> 16 == from_level(second) - middle
+
   i32.wrap((u32(from_level(first)) | (u32(from_level(second)) << 16)) ^ 0x8000_8000)
 }
 
