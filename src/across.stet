@@ -5,6 +5,8 @@
 // apart. The sums are exact. They use wrapping operators only because that instruction does, and
 // the comments on `Split` say why they fit.
 
+part proofs/couple
+
 import ./decode { Block, Lanes, Pairs, block_rows, chunk_size }
 import ./image { Layout }
 import ./kernel { Kernel, fraction_bits }
@@ -208,6 +210,14 @@ inline fn filter_couple<channels, pairs>(
   weights: [PairWeights],
   carry_factor: i32,
 ) -> [Lanes; 2 * channels] {
+  spec job = Job { ring, couple, weights }
+
+  proved require weights.size > 0 and weights.size % (2 * pairs) == 0
+  proved require has_small_low_parts<pairs>(weights) and carry_factor == 1 << (32 - low_bits(pairs))
+  proved require has_margin(ring) and weights.size / 2 * channels <= ring.size - ring_margin
+  proved require every side in 0..2 { couple.places[side] < ring.size - ring_margin }
+  claim every sum in 0..2 * channels { is_exact<channels, pairs>(job, sum, result[sum]) }
+
   // A low sum starts each step from 1 to 65,536 below zero, which leaves just room for the largest
   // step. `odd` starts with what that takes away in all, and with a half for the rounding.
   bits = low_bits(pairs)
@@ -218,14 +228,48 @@ inline fn filter_couple<channels, pairs>(
 
   ring_size = ring.size - ring_margin
   var places = [Int(couple.places[0]), Int(couple.places[1])], at: Size = 0
+  spec var done = 0
+  proof nothing_is_summed<channels, pairs>(job, low, even, odd)
   loop {
+    invariant 0 <= done and done % pairs == 0 and at == 2 * done and at < weights.size
+    invariant every s in 0..2 {
+      places[s] == around(couple.places[s] + done * channels, ring_size)
+    }
+
+    invariant are_summed<channels, pairs>(job, done, (0, 0, 0), low, even, odd)
+
     step = weights[at..at + 2 * pairs]
     for side in 0..2 {
+      invariant every s in 0..2 {
+        places[s] == around(
+          couple.places[s] + (if s < side { done + pairs } else { done }) * channels,
+          ring_size,
+        )
+      }
+
+      invariant are_summed<channels, pairs>(job, done, (side, 0, 0), low, even, odd)
+
       lights = ring[places[side]..places[side] + pairs * channels]
       for pair in 0..pairs {
+        invariant are_summed<channels, pairs>(job, done, (side, pair, 0), low, even, odd)
+
         for channel in 0..channels {
+          invariant are_summed<channels, pairs>(job, done, (side, pair, channel), low, even, odd)
+
           sum = side * channels + channel
           pair_lights = lights[pair * channels + channel]
+          prove pair_lights
+            == ring_item(ring, couple.places[side] + (done + pair) * channels + channel)
+          proof pairs_are_added<channels, pairs>(
+            job,
+            side,
+            channel,
+            done,
+            pair,
+            low[sum],
+            even[sum],
+            odd[sum],
+          )
           add_products(edit low[sum], pair_lights, step[2 * pair + side].low)
           if pair % 2 == 0 {
             add_products(edit even[sum], pair_lights, step[2 * pair + side].high)
@@ -243,21 +287,36 @@ inline fn filter_couple<channels, pairs>(
     if at >= weights.size { break }
 
     for sum in 0..2 * channels {
+      invariant every s in 0..sum {
+        is_summed<channels, pairs>(job, s, done + pairs, 0, low[s], even[s], odd[s])
+      }
+
+      invariant every s in sum..2 * channels {
+        is_summed<channels, pairs>(job, s, done, pairs, low[s], even[s], odd[s])
+      }
+
+      proof lanes_carry<channels, pairs>(
+        job,
+        sum,
+        done,
+        low[sum],
+        even[sum],
+        odd[sum],
+        carry_factor,
+      )
       add_products(edit odd[sum], low[sum], carry_factor)
-      for y in 0..block_rows { low[sum][y] |= -65_536 }
+      drop_carry(edit low[sum])
     }
+
+    spec done += pairs
   }
 
   var sums = [[i32(0); block_rows]; 2 * channels]
   for sum in 0..2 * channels {
-    for y in 0..block_rows {
-      rest = odd[sum][y] +% (low[sum][y] >> bits)
-      sums[sum][y] = if bits == 14 {
-        (even[sum][y] >> 16) +% (((even[sum][y] & 0xffff) +% rest) >> 16)
-      } else {
-        (even[sum][y] +% rest) >> (fraction_bits - bits)
-      }
-    }
+    invariant every s in 0..sum { is_exact<channels, pairs>(job, s, sums[s]) }
+
+    sums[sum] = rounded_lanes<pairs>(low[sum], even[sum], odd[sum])
+    proof lanes_are_exact<channels, pairs>(job, sum, done, low[sum], even[sum], odd[sum], sums[sum])
   }
 
   sums
@@ -265,9 +324,42 @@ inline fn filter_couple<channels, pairs>(
 
 // This is one instruction, as long as the two products are added to each other first.
 inline fn add_products(edit sums: Lanes, pairs: Pairs, weights: i32) {
+  claim sums == with_products(old sums, pairs, weights)
+
   for y in 0..block_rows {
-    products = (low_half(pairs[y]) * low_half(weights)) +% ((pairs[y] >> 16) * (weights >> 16))
-    sums[y] = sums[y] +% products
+    invariant every row in 0..block_rows {
+      sums[row]
+        == if row < y { with_products(old sums, pairs, weights)[row] } else { (old sums)[row] }
+    }
+
+    both = (low_half(pairs[y]) * low_half(weights)) +% ((pairs[y] >> 16) * (weights >> 16))
+    prove both == i32.wrap(products(pairs[y], weights)) by { unfold products }
+    sums[y] = sums[y] +% both
+  }
+}
+
+inline fn drop_carry(edit low: Lanes) {
+  claim low == without_carry(old low)
+
+  for y in 0..block_rows { low[y] |= -65_536 }
+}
+
+inline fn rounded_lanes<pairs>(low: Lanes, even: Lanes, odd: Lanes) -> Lanes {
+  claim every y in 0..block_rows { result[y] == rounded<pairs>(low[y], even[y], odd[y]) }
+
+  var lanes = [i32(0); block_rows]
+  for y in 0..block_rows { lanes[y] = rounded<pairs>(low[y], even[y], odd[y]) }
+  lanes
+}
+
+// Puts a lane's three sums together, and drops the fraction.
+inline fn rounded<pairs>(low: i32, even: i32, odd: i32) -> i32 {
+  bits = low_bits(pairs)
+  rest = odd +% (low >> bits)
+  if bits == 14 {
+    (even >> 16) +% (((even & 0xffff) +% rest) >> 16)
+  } else {
+    (even +% rest) >> (fraction_bits - bits)
   }
 }
 
