@@ -5,11 +5,13 @@
 // apart. The sums are exact. They use wrapping operators only because that instruction does, and
 // the comments on `Split` say why they fit.
 
-part proofs/couple
+part proofs/couple, proofs/weights
 
 import ./decode { Block, Lanes, Pairs, block_rows, chunk_size }
 import ./image { Layout }
 import ./kernel { Kernel, fraction_bits }
+import ./light
+import ./model
 
 // The filtered light of 48 neighboring samples, less `light.middle`. Overshoot is kept, since the
 // pass down may cancel it.
@@ -98,6 +100,8 @@ pub fn Columns.new(kernels: [Kernel], layout: Layout) -> Columns {
 // `longest` is the most pairs that a kernel touches. Long steps would add too much padding to a
 // few.
 fn best_split(kernels: [Kernel], longest: Int) -> Split {
+  claim every column in kernels { suits(column, result.pairs) }
+
   if longest > 6 and kernels.all(column => Split.at_bit_14.fits(column)) { return :at_bit_14 }
   if kernels.all(column => Split.at_bit_15.fits(column)) { :at_bit_15 } else { :at_bit_16 }
 }
@@ -106,9 +110,16 @@ fn best_split(kernels: [Kernel], longest: Int) -> Split {
 // the high parts' sum then fits an i32. With 14, it needs one for the even pairs and another for
 // the odd pairs, which also takes the carries and the rounding.
 fn Split.fits(self, column: Kernel) -> Bool {
+  claim if result { suits(column, @pairs) } by { unfold suits }
+
   var totals = [0; 2], largest = 0
   for at, weight in column.weights {
+    invariant every done in 0..at { high_part(column.weights[done], @pairs).abs() <= largest }
+    invariant totals[0] == high_total(column, @pairs, 0, column.first + at)
+    invariant totals[1] == high_total(column, @pairs, 1, column.first + at)
+
     high = parts(weight, low_bits(@pairs)).0.abs()
+    prove high == high_part(weight, @pairs).abs() by { cases self }
     largest = max(largest, high)
     totals[(at + column.first % 2) / 2 % 2] += high
   }
@@ -123,7 +134,11 @@ inline fn parts(weight: i32, bits: Int) -> (Int, Int) {
   (high, weight - (high << bits))
 }
 
-fn joined(first: Int, second: Int) -> i32 { i32((second << 16) | (first & 0xffff)) }
+fn joined(first: Int, second: Int) -> i32 {
+  claim result >> 16 == second and i16.wrap(result) == i16.wrap(first)
+
+  i32((second << 16) | (first & 0xffff))
+}
 
 fn Columns.add_couple(edit self, left: Kernel, right: Kernel) {
   pairs = @steps * @split.pairs
@@ -132,10 +147,9 @@ fn Columns.add_couple(edit self, left: Kernel, right: Kernel) {
     chunk_end: u32(((right.first / 2 + pairs) * @layout.channels).ceil_div(chunk_size)),
   })
 
-  bits = low_bits(@split.pairs)
   for pair in 0..pairs {
-    @weights.push(pair_weights(left, pair, bits))
-    @weights.push(pair_weights(right, pair, bits))
+    @weights.push(pair_weights(left, pair, @split))
+    @weights.push(pair_weights(right, pair, @split))
   }
 }
 
@@ -145,7 +159,14 @@ fn Columns.place_of(self, column: Kernel) -> u32 {
 }
 
 // A pair starts at an even pixel, so a kernel may be padded before its first weight too.
-inline fn pair_weights(column: Kernel, pair: Int, bits: Int) -> PairWeights {
+inline fn pair_weights(column: Kernel, pair: Int, split: Split) -> PairWeights {
+  claim if suits(column, split.pairs) { are_weights(result, column, pair, split.pairs) } by {
+    unfold suits
+    unfold are_weights
+    cases split
+  }
+
+  bits = low_bits(split.pairs)
   at = 2 * pair - column.first % 2
   first = parts(column.weights.get(at) else 0, bits)
   second = parts(column.weights.get(at + 1) else 0, bits)

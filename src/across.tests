@@ -1,7 +1,6 @@
 // Rounding to a level hides most small errors, so these tests compare the light itself.
 
 import random
-import ./light
 
 // Returns the filtered light of each of a block's rows.
 fn filtered(columns: Columns, block: Block) -> List<List<Int>> {

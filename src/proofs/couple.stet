@@ -45,7 +45,7 @@ spec fn has_margin(ring: [Pairs]) -> Bool {
 }
 
 // The totals of the first `count` pairs, for row `y` of a couple's result `sum`.
-spec fn totals<channels, pairs>(job: Job, sum: Int, y: Int, count: Int) -> Totals {
+spec fn lane_totals<channels, pairs>(job: Job, sum: Int, y: Int, count: Int) -> Totals {
   opaque
 
   require 0 <= sum < 2 * channels, 0 <= y < block_rows
@@ -53,7 +53,7 @@ spec fn totals<channels, pairs>(job: Job, sum: Int, y: Int, count: Int) -> Total
 
   if count <= 0 { return Totals { low: 0, even: 0, odd: 0 } }
   (side, pair) = (sum / channels, count - 1)
-  totals<channels, pairs>(job, sum, y, pair).plus(
+  lane_totals<channels, pairs>(job, sum, y, pair).plus(
     ring_item(job.ring, job.couple.places[side] + pair * channels + sum % channels)[y],
     job.weights.get(2 * pair + side) else PairWeights { high: 0, low: 0 },
     pair % pairs % 2 == 0,
@@ -131,14 +131,14 @@ proof fn step_has_room<channels, pairs>(job: Job, sum: Int, y: Int, done: Int, m
   require has_small_low_parts<pairs>(job.weights)
   decreases more
 
-  spec added = totals<channels, pairs>(job, sum, y, done + more).low
-    - totals<channels, pairs>(job, sum, y, done).low
+  spec added = lane_totals<channels, pairs>(job, sum, y, done + more).low
+    - lane_totals<channels, pairs>(job, sum, y, done).low
 
   claim -more * (32_767 << low_bits(pairs)) <= added <= more * (32_768 << low_bits(pairs))
 
   if more > 0 {
     step_has_room<channels, pairs>(job, sum, y, done, more - 1)
-    unfold totals<channels, pairs>(job, sum, y, done + more)
+    unfold lane_totals<channels, pairs>(job, sum, y, done + more)
     low_products_are_small<pairs>(
       ring_item(
         job.ring,
@@ -250,8 +250,8 @@ spec fn is_summed<channels, pairs>(
       low[y],
       even[y],
       odd[y],
-      totals<channels, pairs>(job, sum, y, done),
-      totals<channels, pairs>(job, sum, y, done + more),
+      lane_totals<channels, pairs>(job, sum, y, done),
+      lane_totals<channels, pairs>(job, sum, y, done + more),
       (job.weights.size / 2 - done) / pairs,
     )
   }
@@ -296,7 +296,7 @@ proof fn nothing_is_summed<channels, pairs>(
 
   unfold is_summed
   unfold accumulates
-  unfold totals
+  unfold lane_totals
 }
 
 proof fn pairs_are_added<channels, pairs>(
@@ -334,16 +334,16 @@ proof fn pairs_are_added<channels, pairs>(
       with_products(low, lights, both.low)[y],
       if pair % 2 == 0 { with_products(even, lights, both.high)[y] } else { even[y] },
       if pair % 2 == 0 { odd[y] } else { with_products(odd, lights, both.high)[y] },
-      totals<channels, pairs>(job, sum, y, done),
-      totals<channels, pairs>(job, sum, y, done + pair + 1),
+      lane_totals<channels, pairs>(job, sum, y, done),
+      lane_totals<channels, pairs>(job, sum, y, done + pair + 1),
       steps_left,
     )
   } by {
-    start = totals<channels, pairs>(job, sum, y, done)
-    now = totals<channels, pairs>(job, sum, y, done + pair)
-    prove totals<channels, pairs>(job, sum, y, done + pair + 1)
+    start = lane_totals<channels, pairs>(job, sum, y, done)
+    now = lane_totals<channels, pairs>(job, sum, y, done + pair)
+    prove lane_totals<channels, pairs>(job, sum, y, done + pair + 1)
         == now.plus(lights[y], both, pair % 2 == 0) by {
-      unfold totals<channels, pairs>(job, sum, y, done + pair + 1)
+      unfold lane_totals<channels, pairs>(job, sum, y, done + pair + 1)
     }
 
     pair_is_added<pairs>(
@@ -381,7 +381,7 @@ proof fn lanes_carry<channels, pairs>(
   steps_left = (job.weights.size / 2 - done) / pairs
   prove (job.weights.size / 2 - (done + pairs)) / pairs == steps_left - 1
   prove every y in 0..block_rows {
-    now = totals<channels, pairs>(job, sum, y, done + pairs)
+    now = lane_totals<channels, pairs>(job, sum, y, done + pairs)
     accumulates<pairs>(without_carry(low)[y], even[y], carried[y], now, now, steps_left - 1)
   } by {
     step_has_room<channels, pairs>(job, sum, y, done, pairs)
@@ -389,8 +389,8 @@ proof fn lanes_carry<channels, pairs>(
       low[y],
       even[y],
       odd[y],
-      totals<channels, pairs>(job, sum, y, done),
-      totals<channels, pairs>(job, sum, y, done + pairs),
+      lane_totals<channels, pairs>(job, sum, y, done),
+      lane_totals<channels, pairs>(job, sum, y, done + pairs),
       steps_left,
       carry_factor,
     )
@@ -402,7 +402,7 @@ spec fn is_exact<channels, pairs>(job: Job, sum: Int, lanes: Lanes) -> Bool {
   require 0 <= sum < 2 * channels
 
   every y in 0..block_rows {
-    exact = totals<channels, pairs>(job, sum, y, job.weights.size / 2)
+    exact = lane_totals<channels, pairs>(job, sum, y, job.weights.size / 2)
     if exact.fit<pairs>() {
       lanes[y] == (exact.value<pairs>() + kernel.one / 2).floor_div(kernel.one)
     }
@@ -427,13 +427,13 @@ proof fn lanes_are_exact<channels, pairs>(
   unfold is_summed
   prove job.weights.size / 2 == done + pairs
   prove every y in 0..block_rows {
-    exact = totals<channels, pairs>(job, sum, y, done + pairs)
+    exact = lane_totals<channels, pairs>(job, sum, y, done + pairs)
     if exact.fit<pairs>() {
       lanes[y] == (exact.value<pairs>() + kernel.one / 2).floor_div(kernel.one)
     }
   } by {
-    start = totals<channels, pairs>(job, sum, y, done)
-    now = totals<channels, pairs>(job, sum, y, done + pairs)
+    start = lane_totals<channels, pairs>(job, sum, y, done)
+    now = lane_totals<channels, pairs>(job, sum, y, done + pairs)
     step_has_room<channels, pairs>(job, sum, y, done, pairs)
     last_step_is_exact<pairs>(low[y], even[y], odd[y], start, now)
   }

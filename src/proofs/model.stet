@@ -61,6 +61,49 @@ pub proof fn sum_is_bounded(kernel: Kernel, lights: [Int], reach: Int, end: Int)
   }
 }
 
+// Each light is from black's to white's.
+pub spec fn are_lights(lights: [Int]) -> Bool {
+  every x in 0..lights.size { 0 <= lights[x] <= light.white }
+}
+
+// The pass across overshoots by at most half of white's light.
+pub proof fn overshoot_is_bounded(kernel: Kernel, lights: [Int]) {
+  require are_lights(lights)
+  claim -light.middle < filtered(kernel, lights) < 3 * light.middle
+
+  first_overshoot(kernel, lights, kernel.weights.size)
+  sum_is_complete(kernel, lights, kernel.end())
+}
+
+proof fn first_overshoot(kernel: Kernel, lights: [Int], count: Int) {
+  require are_lights(lights), 0 <= count <= kernel.weights.size
+  claim (
+    2 * partial_sum(kernel, lights, kernel.first + count) + kernel.weights[..count].sum()
+  ).abs() <= magnitude(kernel.weights[..count]) * light.white
+
+  if count > 0 {
+    weight = Int(kernel.weights[count - 1])
+    first_overshoot(kernel, lights, count - 1)
+    product_is_bounded(
+      weight,
+      2 * (lights.get(kernel.first + count - 1) else 0) - light.white,
+      light.white,
+    )
+    prove magnitude(kernel.weights[..count])
+      == magnitude(kernel.weights[..count - 1]) + weight.abs()
+  }
+}
+
+pub proof fn weight_is_bounded(kernel: Kernel, at: Int) {
+  require 0 <= at < kernel.weights.size
+  claim 2 * Int(kernel.weights[at]).abs() <= 3 * one
+
+  others = kernel.weights.without(at)
+  prove others.sum() == one - kernel.weights[at]
+  prove magnitude(others) == magnitude(kernel.weights) - Int(kernel.weights[at]).abs()
+  prove others.sum().abs() <= magnitude(others)
+}
+
 spec fn magnitude(weights: [i32]) -> Int {
   claim result >= 0
 
