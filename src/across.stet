@@ -3,9 +3,9 @@
 // A processor's quickest multiplication takes a pair of i16s by another pair, and adds the products
 // to an i32. A weight has 30 bits, so it's split into a high and a low part, which are summed
 // apart. The sums are exact. They use wrapping operators only because that instruction does, and
-// the comments on `Split` say why they fit.
+// the files in proofs/ show that nothing is lost by it.
 
-part proofs/couple, proofs/weights
+part proofs/couple, proofs/ring, proofs/weights
 
 import ./decode { Block, Lanes, Pairs, block_rows, chunk_size }
 import ./image { Layout }
@@ -32,14 +32,10 @@ inline fn low_bits(pairs: Int) -> Int { 17 - pairs.bit_width() }
 // The kernels of a run of output columns, laid out for the pass across. All of them are padded with
 // zeros to the same number of steps, so that the loop's branches are easy to predict.
 pub type Columns {
-  layout: Layout,
+  pub readonly kernels: ProofOnly<List<Kernel>>,
+  plan: Plan,
   // The samples in an output row.
   pub readonly row_size: Size,
-  split: Split,
-  steps: Count,
-  // The first chunk of a source row that's needed, and how many are needed at once.
-  first_chunk: Size,
-  ring_chunks: Count,
   // Multiplying the low parts' sum by this pair gives its carry. It isn't a constant, or the
   // compiler would turn that one instruction into three.
   carry_factor: i32,
@@ -47,6 +43,57 @@ pub type Columns {
   // For each couple and each pair of pixels, the weights of its first column and then its second.
   weights: List<PairWeights>,
 }
+  claim @kernels.size > 0 and kernel.in_order(@kernels)
+  claim @row_size == @kernels.size * @plan.layout.channels
+  claim @carry_factor * high_unit(@plan.split.pairs) == 1 << 32
+  claim @couples.size == (@kernels.size + 1) / 2 and @plan.lays_out(@kernels, @couples, @weights)
+
+pub spec fn Columns.layout(self) -> Layout { @plan.layout }
+
+// No kernel reaches past the end of a source row of this many bytes.
+pub spec fn Columns.reads_within(self, row_size: Int) -> Bool {
+  @kernels[@kernels.size - 1].end() * @layout().channels <= row_size
+}
+
+// Each lane has the model's light for one sample of its row, less `light.middle`. The last tile has
+// room for samples past the row's end, which can be anything.
+pub spec fn Columns.has_lights(self, block: Block, sample: Int, lanes: Lanes) -> Bool {
+  opaque
+
+  if 0 <= sample < @row_size {
+    every y in 0..block_rows {
+      lanes[y] + light.middle == model.across(block.row(y), @layout(), @kernels, sample)
+    }
+  }
+}
+
+// The window was made for these columns, and was last used for the block's tile before `number`.
+pub spec fn Columns.is_at_tile(self, window: Window, block: Block, number: Int) -> Bool {
+  opaque
+
+  @has_window(window)
+    and (number == 0 or match @layout() {
+      :gray => @is_ready<1>(window, block, number * tile_size / 2)
+      :rgb => @is_ready<3>(window, block, number * tile_size / 6)
+    })
+}
+
+pub spec fn Columns.has_window(self, window: Window) -> Bool {
+  window.ring.size == @plan.ring_size() + ring_margin
+}
+
+// What all of a run's columns have in common.
+data Plan {
+  layout: Layout,
+  split: Split,
+  steps: Count,
+  // The first chunk of a source row that's needed, and how many are needed at once.
+  first_chunk: Size,
+  ring_chunks: Count,
+}
+
+// Returns the number of pairs that each kernel is padded to.
+fn Plan.span(self) -> Int { @steps * @split.pairs }
 
 type Count = Int where 1 <= it < 1 << 24
 
@@ -66,9 +113,59 @@ const ring_margin = 9
 
 pub fn Columns.new(kernels: [Kernel], layout: Layout) -> Columns {
   require kernels.size > 0
+  proved require kernel.in_order(kernels)
+  claim result.kernels == kernels and result.layout() == layout
+
+  plan = Plan(kernels, layout)
+  var couples = List<Couple>(), weights = List<PairWeights>()
+  weights.reserve_exact(kernels.size.round_up(2) * plan.span())
+  prove plan.lays_out(kernels, couples, weights) by { unfold Plan.lays_out }
+  for x in 0..kernels.size.ceil_div(2) {
+    invariant couples.size == x and plan.lays_out(kernels, couples, weights)
+
+    (left, right) = (kernels[2 * x], kernels[min(2 * x + 1, kernels.size - 1)])
+    prove plan.has_room(kernel_of(kernels, x, 0), kernel_of(kernels, x, 1))
+    spec before = weights
+    couple = plan.couple(left, right)
+    plan.add_weights(left, right, edit weights)
+    prove weights == before + weights[before.size..]
+    proof couple_is_laid_out(plan, kernels, couples, before, couple, weights[before.size..])
+    couples.push(couple)
+  }
+
+  carry_factor = joined(0, 1 << (16 - low_bits(plan.split.pairs)))
+  prove carry_factor * high_unit(plan.split.pairs) == 1 << 32 by { cases plan.split }
+  Columns {
+    kernels: proof_only(kernels),
+    plan,
+    row_size: kernels.size * layout.channels,
+    carry_factor,
+    couples,
+    weights,
+  }
+}
+
+fn Plan.new(kernels: [Kernel], layout: Layout) -> Plan {
+  require kernels.size > 0
+  proved require kernel.in_order(kernels)
+  claim result.layout == layout
+  claim every x in 0..(kernels.size + 1) / 2 {
+    result.has_room(kernel_of(kernels, x, 0), kernel_of(kernels, x, 1))
+  } by {
+    cases layout
+  }
 
   var longest = 0, widest_gap = 0
   for x, column in kernels {
+    invariant every done in 0..x {
+      kernels[done].end() <= 2 * (kernels[done].first / 2 + longest)
+    }
+
+    invariant widest_gap >= 0
+    invariant every done in 1..x {
+      kernels[done].first / 2 - kernels[done - 1].first / 2 <= widest_gap
+    }
+
     longest = max(longest, column.end().ceil_div(2) - column.first / 2)
     if x > 0 {
       widest_gap = max(widest_gap, column.first / 2 - kernels[x - 1].first / 2)
@@ -76,25 +173,16 @@ pub fn Columns.new(kernels: [Kernel], layout: Layout) -> Columns {
   }
 
   split = best_split(kernels, longest)
-  pairs = longest.round_up(split.pairs)
-  var columns = Columns {
+  steps = longest.ceil_div(split.pairs)
+  span = steps * split.pairs
+  prove span >= longest by { cases split }
+  Plan {
     layout,
-    row_size: kernels.size * layout.channels,
     split,
-    steps: pairs / split.pairs,
+    steps,
     first_chunk: kernels[0].first / 2 * layout.channels / chunk_size,
-    ring_chunks: ((pairs + widest_gap) * layout.channels).ceil_div(chunk_size) + 1,
-    carry_factor: joined(0, 1 << (16 - low_bits(split.pairs))),
-    couples: [],
-    weights: [],
+    ring_chunks: ((span + widest_gap) * layout.channels).ceil_div(chunk_size) + 1,
   }
-
-  columns.weights.reserve_exact(kernels.size.round_up(2) * pairs)
-  for x in 0..kernels.size by 2 {
-    columns.add_couple(kernels[x], kernels[min(x + 1, kernels.size - 1)])
-  }
-
-  columns
 }
 
 // `longest` is the most pairs that a kernel touches. Long steps would add too much padding to a
@@ -140,22 +228,39 @@ fn joined(first: Int, second: Int) -> i32 {
   i32((second << 16) | (first & 0xffff))
 }
 
-fn Columns.add_couple(edit self, left: Kernel, right: Kernel) {
-  pairs = @steps * @split.pairs
-  @couples.push(Couple {
-    places: [@place_of(left), @place_of(right)],
-    chunk_end: u32(((right.first / 2 + pairs) * @layout.channels).ceil_div(chunk_size)),
-  })
+fn Plan.couple(self, left: Kernel, right: Kernel) -> Couple {
+  proved require @has_room(left, right)
+  claim @is_couple(result, left, right) by { unfold Plan.is_couple }
 
-  for pair in 0..pairs {
-    @weights.push(pair_weights(left, pair, @split))
-    @weights.push(pair_weights(right, pair, @split))
+  Couple {
+    places: [@place_of(left), @place_of(right)],
+    chunk_end: u32(((right.first / 2 + @span()) * @layout.channels).ceil_div(chunk_size)),
   }
 }
 
-fn Columns.place_of(self, column: Kernel) -> u32 {
+fn Plan.place_of(self, column: Kernel) -> u32 {
   start = column.first / 2 * @layout.channels - @first_chunk * chunk_size
   u32(start % (@ring_chunks * chunk_size))
+}
+
+fn Plan.add_weights(self, left: Kernel, right: Kernel, edit weights: List<PairWeights>) {
+  spec start = old weights.size
+
+  proved require suits(left, @split.pairs) and suits(right, @split.pairs)
+  claim weights.size == start + 2 * @span() and weights[..start] == old weights
+  claim are_couple_weights(weights[start..], left, right, @split.pairs) by {
+    unfold are_couple_weights
+  }
+
+  for pair in 0..@span() {
+    invariant weights.size == start + 2 * pair and weights[..start] == old weights
+    invariant every at in 0..2 * pair {
+      are_weights(weights[start + at], if at % 2 == 0 { left } else { right }, at / 2, @split.pairs)
+    }
+
+    weights.push(pair_weights(left, pair, @split))
+    weights.push(pair_weights(right, pair, @split))
+  }
 }
 
 // A pair starts at an even pixel, so a kernel may be padded before its first weight too.
@@ -176,14 +281,29 @@ inline fn pair_weights(column: Kernel, pair: Int, split: Split) -> PairWeights {
 pub fn Columns.tile_count(self) -> Size { @row_size.ceil_div(tile_size) }
 
 pub fn Columns.new_window(self) -> Window {
-  Window { ring: List.filled(@ring_chunks * chunk_size + ring_margin, [i32(0); block_rows]) }
+  claim @has_window(result)
+
+  Window { ring: List.filled(@plan.ring_chunks * chunk_size + ring_margin, [i32(0); block_rows]) }
 }
 
-// Filters a block's tile `number`. A block's tiles have to be filtered in order, with one window.
+// Filters a block's tile `number`.
 pub fn Columns.filter(self, block: Block, number: u32, edit window: Window, edit tile: Tile) {
-  if number == 0 { (window.next_chunk, window.next_place) = (@first_chunk, 0) }
+  proved require @reads_within(block.row_size) and @is_at_tile(window, block, number)
+  claim @is_at_tile(window, block, number + 1) by { unfold Columns.is_at_tile }
+  claim every at in 0..tile_size { @has_lights(block, number * tile_size + at, tile[at]) }
 
-  match (@layout, @split) {
+  proof unfold Columns.is_at_tile
+  if number == 0 {
+    (window.next_chunk, window.next_place) = (@plan.first_chunk, 0)
+    prove @is_ready<1>(window, block, 0) and @is_ready<3>(window, block, 0) by {
+      couple_is_next(self, 0)
+      prove @plan.span() * @layout().channels >= 0
+      unfold Plan.is_couple
+      unfold Window.holds
+    }
+  }
+
+  match (@plan.layout, @plan.split) {
     (:gray, :at_bit_16) => filter_tile<1, 1>(self, block, number, edit window, edit tile)
     (:gray, :at_bit_15) => filter_tile<1, 2>(self, block, number, edit window, edit tile)
     (:gray, :at_bit_14) => filter_tile<1, 4>(self, block, number, edit window, edit tile)
@@ -200,26 +320,87 @@ simd fn filter_tile<channels, pairs>(
   edit window: Window,
   edit tile: Tile,
 ) {
+  spec start = number * tile_size
+
+  proved require columns.layout().channels == channels and columns.plan.split.pairs == pairs
+  proved require columns.reads_within(block.row_size)
+  proved require columns.is_ready<channels>(window, block, start / (2 * channels))
+  claim columns.is_ready<channels>(window, block, (start + tile_size) / (2 * channels))
+  claim columns.has_window(window) by { unfold Window.holds }
+  claim every at in 0..tile_size { columns.has_lights(block, start + at, tile[at]) }
+
   tile_couples = tile_size / (2 * channels)
   first = Int(number) * tile_couples
   for x in 0..min(tile_couples, columns.couples.size - first) {
-    couple = columns.couples[first + x]
-    while window.next_chunk < couple.chunk_end { window.advance<channels>(block) }
+    invariant columns.is_ready<channels>(window, block, first + x)
+    invariant every at in 0..2 * channels * x { columns.has_lights(block, start + at, tile[at]) }
 
-    weights = columns.weights.chunk(first + x, 2 * pairs * columns.steps)
+    couple = columns.couples[first + x]
+    while window.next_chunk < couple.chunk_end {
+      invariant columns.is_ready<channels>(window, block, first + x)
+
+      window.advance<channels>(block, proof_only(columns.plan))
+    }
+
+    weights = columns.weights.chunk(first + x, 2 * pairs * columns.plan.steps)
+    spec job = Job { ring: window.ring, couple, weights }
+    proof {
+      (left, right) =
+        (kernel_of(columns.kernels, first + x, 0), kernel_of(columns.kernels, first + x, 1))
+      prove weights.size == 2 * columns.plan.span()
+      prove weights == nth_chunk(columns.weights, first + x, 2 * columns.plan.span()) by {
+        unfold nth_chunk
+      }
+
+      couple_is_next(columns, first + x)
+      low_parts_are_small<pairs>(weights, left, right)
+      ring_has_couple<channels>(columns.plan, window, block, job, left, right)
+    }
+
     sums = filter_couple<channels, pairs>(window.ring, couple, weights, columns.carry_factor)
-    for at in 0..2 * channels { tile[2 * channels * x + at] = sums[at] }
+    for at in 0..2 * channels {
+      invariant every done in 0..2 * channels * x + at {
+        columns.has_lights(block, start + done, tile[done])
+      }
+
+      proof sum_is_filtered<channels, pairs>(columns, block, job, first + x, at, sums[at])
+      tile[2 * channels * x + at] = sums[at]
+    }
+  }
+
+  prove every at in 0..tile_size {
+    if start + at >= columns.row_size { columns.has_lights(block, start + at, tile[at]) }
+  } by {
+    unfold Columns.has_lights
   }
 }
 
-inline fn Window.advance<channels>(edit self, block: Block) {
+inline fn Window.advance<channels>(edit self, block: Block, plan: ProofOnly<Plan>) {
+  proved require @holds<channels>(plan, block)
+  claim @holds<channels>(plan, block) and @next_chunk == old @next_chunk + 1
+
+  proof unfold Window.holds
+  proof moves_around((@next_chunk - plan.first_chunk) * chunk_size, chunk_size, plan.ring_size())
   ring_size = @ring.size - ring_margin
   end = @next_place + chunk_size
+  prove end <= ring_size
   decode.chunk<channels>(block, @next_chunk, edit @ring[@next_place..end])
-  if @next_place == 0 {
-    for at in 0..ring_margin { @ring[ring_size + at] = @ring[at] }
+  prove every place in @next_place..end {
+    block.has_pairs<channels>(@next_chunk * chunk_size + place - @next_place, @ring[place])
   }
 
+  if @next_place == 0 {
+    spec decoded = @ring
+    for at in 0..ring_margin {
+      invariant @ring.size == decoded.size
+        and every place in 0..ring_size { @ring[place] == decoded[place] }
+      invariant every done in 0..at { @ring[ring_size + done] == @ring[done] }
+
+      @ring[ring_size + at] = @ring[at]
+    }
+  }
+
+  prove has_margin(@ring)
   @next_chunk += 1
   @next_place = if end == ring_size { 0 } else { end }
 }

@@ -52,7 +52,7 @@ test "a flat row stays exactly as it was" (source: Width, target: Width, level: 
 
 // Rows are white just where a weight's high part, or its low part, is positive or is negative.
 fn expect_extremes_exact(column: Kernel, layout: Layout) {
-  split = Columns([column], :gray).split
+  split = Columns([column], :gray).plan.split
   expect_exact([column], column.end(), layout, (x, y) => {
     (high, low) = parts(column.weights.get(x - column.first) else 0, low_bits(split.pairs))
     part = if y % 2 == 0 { high } else { low }
@@ -81,11 +81,11 @@ test "a step has room for low parts that are all as large as they can be" {
   weights.push(i32(kernel.one - count * (share + low)))
 
   column = kernel.with_weights(weights)
-  expect Columns([column], :gray).split == split
+  expect Columns([column], :gray).plan.split == split
   expect_extremes_exact(column, each(Layout.all))
 }
 
 test "the split follows the reduction" {
   (source, split) = each((100, Split.at_bit_16), (178, Split.at_bit_15), (700, Split.at_bit_14))
-  expect Columns(kernel.for_axis(source, 100), :rgb).split == split
+  expect Columns(kernel.for_axis(source, 100), :rgb).plan.split == split
 }

@@ -18,6 +18,14 @@ pub type Pairs = Lanes
 // The level of a byte of row `y`, which may be past the row's end.
 pub spec fn Block.level(self, y: Int, at: Int) -> u8 { @pixels.get(y * @row_size + at) else 0 }
 
+pub spec fn Block.row(self, y: Int) -> [u8] {
+  opaque
+
+  claim result.size == @row_size and every at in 0..@row_size { result[at] == @level(y, at) }
+
+  range_list(0, @row_size).map(at => @level(y, at))
+}
+
 // Where the first pixel of a row's Pairs `number` has its level. The second's is a pixel later.
 pub spec fn first_byte<channels>(number: Int) -> Int {
   number / channels * 2 * channels + number % channels

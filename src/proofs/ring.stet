@@ -1,0 +1,315 @@
+// Why the ring has the pixels that a couple needs, at the places where the couple looks for them.
+
+part of across
+
+// The kernel on one side of a couple. A last column that has no partner is on both.
+spec fn kernel_of(kernels: [Kernel], couple: Int, side: Int) -> Kernel {
+  require 0 <= 2 * couple < kernels.size, 0 <= side < 2
+
+  kernels[min(2 * couple + side, kernels.size - 1)]
+}
+
+// The first of a row's Pairs that a kernel reads.
+spec fn Plan.start_of(self, column: Kernel) -> Int { column.first / 2 * @layout.channels }
+
+spec fn Plan.ring_size(self) -> Int { @ring_chunks * chunk_size }
+
+// The plan has room for two neighboring kernels: in its steps, in its split and in its ring.
+spec fn Plan.has_room(self, left: Kernel, right: Kernel) -> Bool {
+  @first_chunk * chunk_size <= @start_of(left) <= @start_of(right)
+    and @start_of(right) - @start_of(left) + @span() * @layout.channels + chunk_size <= @ring_size()
+    and left.end() <= 2 * (left.first / 2 + @span())
+    and right.end() <= 2 * (right.first / 2 + @span())
+    and suits(left, @split.pairs)
+    and suits(right, @split.pairs)
+}
+
+spec fn Plan.is_couple(self, couple: Couple, left: Kernel, right: Kernel) -> Bool {
+  opaque
+
+  @has_room(left, right)
+    and couple.places[0] == (@start_of(left) - @first_chunk * chunk_size).floor_mod(@ring_size())
+    and couple.places[1] == (@start_of(right) - @first_chunk * chunk_size).floor_mod(@ring_size())
+    and couple.chunk_end == (@start_of(right) + @span() * @layout.channels).ceil_div(chunk_size)
+}
+
+// `couples` and `weights` are laid out for the first of the kernels, or for all of them.
+spec fn Plan.lays_out(self, kernels: [Kernel], couples: [Couple], weights: [PairWeights]) -> Bool {
+  opaque
+
+  size = 2 * @span()
+  2 * couples.size <= kernels.size + 1
+    and weights.size == couples.size * size
+    and every x in 0..couples.size {
+      (left, right) = (kernel_of(kernels, x, 0), kernel_of(kernels, x, 1))
+      @is_couple(couples[x], left, right)
+        and are_couple_weights(nth_chunk(weights, x, size), left, right, @split.pairs)
+    }
+}
+
+spec fn nth_chunk(weights: [PairWeights], number: Int, size: Int) -> [PairWeights] {
+  opaque
+
+  start = number * size
+  if 0 <= start <= start + size <= weights.size { weights[start..start + size] } else { [] }
+}
+
+proof fn couple_is_laid_out(
+  plan: Plan,
+  kernels: [Kernel],
+  couples: [Couple],
+  weights: [PairWeights],
+  couple: Couple,
+  more: [PairWeights],
+) {
+  spec left = kernel_of(kernels, couples.size, 0)
+  spec right = kernel_of(kernels, couples.size, 1)
+
+  require 2 * couples.size < kernels.size, plan.lays_out(kernels, couples, weights)
+  require plan.is_couple(couple, left, right), more.size == 2 * plan.span()
+  require are_couple_weights(more, left, right, plan.split.pairs)
+
+  claim plan.lays_out(kernels, couples + [couple], weights + more)
+
+  unfold Plan.lays_out
+  size = 2 * plan.span()
+  prove nth_chunk(weights + more, couples.size, size) == more by { unfold nth_chunk }
+  prove every x in 0..couples.size {
+    nth_chunk(weights + more, x, size) == nth_chunk(weights, x, size)
+  } by {
+    mul_monotonic(x + 1, couples.size, size)
+    unfold nth_chunk
+  }
+}
+
+// The window has the block's chunks before `next_chunk`, as many as there's room for.
+spec fn Window.holds<channels>(self, plan: Plan, block: Block) -> Bool {
+  opaque
+
+  (first, end) = (plan.first_chunk * chunk_size, @next_chunk * chunk_size)
+  @ring.size == plan.ring_size() + ring_margin
+    and first <= end
+    and @next_place == (end - first).floor_mod(plan.ring_size())
+    and @next_place % chunk_size == 0
+    and (first == end or has_margin(@ring))
+    and every place in 0..plan.ring_size() {
+      number = end - @next_place + place - if place < @next_place { 0 } else { plan.ring_size() }
+      number < first or block.has_pairs<channels>(number, @ring[place])
+    }
+}
+
+// The window has been left where couple `x` can carry on from.
+spec fn Columns.is_ready<channels>(self, window: Window, block: Block, x: Int) -> Bool {
+  window.holds<channels>(@plan, block)
+    and (@couples.get(x) is not some(couple) or window.next_chunk <= couple.chunk_end)
+}
+
+proof fn moves_around(start: Int, step: Int, size: Int) {
+  require start >= 0, 0 <= step <= size, size > 0
+  claim (start + step).floor_mod(size) == around(start.floor_mod(size) + step, size)
+
+  turns = start.floor_div(size)
+  place = start.floor_mod(size) + step
+  if place < size {
+    index_splits(turns, place, size)
+  } else {
+    index_splits(turns + 1, place - size, size)
+  }
+}
+
+proof fn couple_is_next(columns: Columns, x: Int) {
+  spec left = kernel_of(columns.kernels, x, 0)
+  spec right = kernel_of(columns.kernels, x, 1)
+  spec weights = nth_chunk(columns.weights, x, 2 * columns.plan.span())
+
+  require 0 <= x < columns.couples.size
+
+  claim columns.plan.is_couple(columns.couples[x], left, right)
+  claim are_couple_weights(weights, left, right, columns.plan.split.pairs)
+  claim x + 1 == columns.couples.size
+    or columns.couples[x].chunk_end <= columns.couples[x + 1].chunk_end
+
+  unfold Plan.lays_out
+  if x + 1 < columns.couples.size {
+    next = kernel_of(columns.kernels, x + 1, 1)
+    prove columns.plan.is_couple(columns.couples[x + 1], kernel_of(columns.kernels, x + 1, 0), next)
+    prove right.first <= next.first
+    prove columns.plan.start_of(right) <= columns.plan.start_of(next) by {
+      cases columns.plan.layout
+    }
+
+    unfold Plan.is_couple
+  }
+}
+
+// The job's `side` finds a row's Pairs in the ring, from `start` on.
+spec fn Job.finds<channels>(self, block: Block, side: Int, start: Int) -> Bool {
+  opaque
+
+  require 0 <= side < 2
+
+  every at in 0..@weights.size / 2 * channels {
+    block.has_pairs<channels>(start + at, ring_item(@ring, @couple.places[side] + at))
+  }
+}
+
+proof fn ring_has_couple<channels>(
+  plan: Plan,
+  window: Window,
+  block: Block,
+  job: Job,
+  left: Kernel,
+  right: Kernel,
+) {
+  require plan.layout.channels == channels,
+    window.holds<channels>(plan, block),
+    job.ring == window.ring
+  require plan.is_couple(job.couple, left, right), window.next_chunk == job.couple.chunk_end
+  require job.weights.size == 2 * plan.span()
+  claim has_margin(job.ring) and plan.span() * channels <= job.ring.size - ring_margin
+  claim every side in 0..2 { job.couple.places[side] < job.ring.size - ring_margin }
+  claim job.finds<channels>(block, 0, left.first / 2 * channels)
+  claim job.finds<channels>(block, 1, right.first / 2 * channels)
+
+  unfold Plan.is_couple
+  prove plan.span() >= 1
+  ring_has_side<channels>(plan, window, block, job, 0, left.first / 2 * channels)
+  ring_has_side<channels>(plan, window, block, job, 1, right.first / 2 * channels)
+}
+
+proof fn ring_has_side<channels>(
+  plan: Plan,
+  window: Window,
+  block: Block,
+  job: Job,
+  side: Int,
+  start: Int,
+) {
+  spec first = plan.first_chunk * chunk_size
+  spec end = window.next_chunk * chunk_size
+
+  require window.holds<channels>(plan, block), job.ring == window.ring, 0 <= side < 2
+  require first <= start < end,
+    start + job.weights.size / 2 * channels <= end <= start + plan.ring_size()
+  require job.couple.places[side] == (start - first).floor_mod(plan.ring_size())
+
+  claim has_margin(job.ring) and job.ring.size == plan.ring_size() + ring_margin
+  claim job.couple.places[side] < plan.ring_size()
+  claim job.finds<channels>(block, side, start)
+
+  unfold Window.holds
+  unfold Job.finds
+  moves_around(start - first, end - start, plan.ring_size())
+  prove window.next_place == around(job.couple.places[side] + end - start, plan.ring_size())
+  prove every at in 0..job.weights.size / 2 * channels {
+    block.has_pairs<channels>(
+      start + at,
+      job.ring[around(job.couple.places[side] + at, plan.ring_size())],
+    )
+  }
+}
+
+proof fn pairs_are_lights<channels>(
+  block: Block,
+  layout: Layout,
+  pair: Int,
+  channel: Int,
+  both: Pairs,
+  y: Int,
+) {
+  require layout.channels == channels, 0 <= channel < channels, pair >= 0, 0 <= y < block_rows
+  require block.has_pairs<channels>(pair * channels + channel, both)
+  claim are_lights(both[y], model.channel_lights(block.row(y), layout, channel), 2 * pair)
+
+  unfold Block.has_pairs
+  at = 2 * pair * channels + channel
+  prove decode.first_byte<channels>(pair * channels + channel) == at
+  prove both[y] == light.pair(block.level(y, at), block.level(y, at + channels))
+}
+
+// One of a couple's results has the model's light in every lane.
+proof fn sum_is_filtered<channels, pairs>(
+  columns: Columns,
+  block: Block,
+  job: Job,
+  x: Int,
+  sum: Int,
+  lanes: Lanes,
+) {
+  spec left = kernel_of(columns.kernels, x, 0)
+  spec right = kernel_of(columns.kernels, x, 1)
+  spec sample = 2 * channels * x + sum
+
+  require columns.plan.layout.channels == channels, columns.plan.split.pairs == pairs
+  require 0 <= x < columns.couples.size,
+    0 <= sum < 2 * channels,
+    columns.reads_within(block.row_size)
+  require columns.plan.is_couple(job.couple, left, right),
+    job.weights.size == 2 * columns.plan.span()
+  require are_couple_weights(job.weights, left, right, pairs),
+    is_exact<channels, pairs>(job, sum, lanes)
+  require job.finds<channels>(block, 0, left.first / 2 * channels)
+  require job.finds<channels>(block, 1, right.first / 2 * channels)
+
+  claim columns.has_lights(block, sample, lanes)
+
+  if sample < columns.row_size {
+    (side, channel) = (sum / channels, sum % channels)
+    column = kernel_of(columns.kernels, x, side)
+    prove sample / channels == 2 * x + side and sample % channels == channel
+    prove column == columns.kernels[sample / channels]
+    prove suits(column, pairs)
+        and column.end() <= 2 * (column.first / 2 + job.weights.size / 2) by {
+      unfold Plan.is_couple
+    }
+
+    prove column.end() <= block.row_size / channels
+    prove every y in 0..block_rows {
+      lanes[y] + light.middle
+        == model.across(block.row(y), columns.plan.layout, columns.kernels, sample)
+    } by {
+      lights = model.channel_lights(block.row(y), columns.plan.layout, channel)
+      lane_is_found<channels, pairs>(block, columns.plan.layout, job, left, right, sum, y)
+      lane_is_filtered<channels, pairs>(job, sum, y, column, lights)
+      unfold model.across
+    }
+  }
+
+  unfold Columns.has_lights
+}
+
+proof fn lane_is_found<channels, pairs>(
+  block: Block,
+  layout: Layout,
+  job: Job,
+  left: Kernel,
+  right: Kernel,
+  sum: Int,
+  y: Int,
+) {
+  spec side = sum / channels
+  spec column = if side == 0 { left } else { right }
+  spec lights = model.channel_lights(block.row(y), layout, sum % channels)
+
+  require layout.channels == channels, 0 <= sum < 2 * channels, 0 <= y < block_rows
+  require are_couple_weights(job.weights, left, right, pairs)
+  require job.finds<channels>(block, side, column.first / 2 * channels)
+
+  claim job.has_lane<channels, pairs>(sum, y, column, lights)
+
+  prove every pair in 0..job.weights.size / 2 {
+    are_weights(job.weights[2 * pair + side], column, pair, pairs)
+  } by {
+    unfold are_couple_weights
+  }
+
+  prove every pair in 0..job.weights.size / 2 {
+    both = ring_item(job.ring, job.couple.places[side] + pair * channels + sum % channels)[y]
+    are_lights(both, lights, 2 * (column.first / 2 + pair))
+  } by {
+    at = pair * channels + sum % channels
+    item = ring_item(job.ring, job.couple.places[side] + at)
+    prove block.has_pairs<channels>(column.first / 2 * channels + at, item) by { unfold Job.finds }
+    pairs_are_lights<channels>(block, layout, column.first / 2 + pair, sum % channels, item, y)
+  }
+}
