@@ -19,7 +19,17 @@ pub spec fn level(
 
   require 0 <= at < columns.size * layout.channels
 
-  light.to_level(filtered(down, column_lights(source, layout, columns, at)).clamp(0, light.white))
+  nearest_level(filtered(down, column_lights(source, layout, columns, at)))
+}
+
+// Overshoot stops at black or white, however far it goes.
+pub spec fn nearest_level(amount: Int) -> u8 {
+  opaque
+
+  claim if amount <= 0 { result == 0 }
+  claim if amount >= light.white { result == 255 }
+
+  light.to_level(amount.clamp(0, light.white))
 }
 
 // Returns what the pass across makes of one sample, in each of the source's rows.

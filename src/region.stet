@@ -72,6 +72,7 @@ pub fn Region.add_block(
       edit levels,
       u32(number * tile_size),
       u32(columns.row_size),
+      proof_only(down.Lines { lights: [], height: 0 }),
     )
   }
 

@@ -1,0 +1,53 @@
+// Words and facts for proofs about a list that holds rows of one size, one after another.
+
+// The item in row `y` and column `x`, if the list reaches that far.
+pub spec fn cell<T: Exact>(items: [T], row_size: Int, y: Int, x: Int) -> T? {
+  opaque
+
+  items.get(y * row_size + x)
+}
+
+// The two lists differ at most from `from` up to `to`.
+pub spec fn agree_outside<T: Exact>(before: [T], after: [T], from: Int, to: Int) -> Bool {
+  before.size == after.size
+    and every at in 0..after.size { from <= at < to or identical(before[at], after[at]) }
+}
+
+// The first `height` rows of the two lists agree in the columns before `left`.
+pub spec fn agree_before<T: Exact>(
+  before: [T],
+  after: [T],
+  row_size: Int,
+  left: Int,
+  height: Int,
+) -> Bool {
+  every y in 0..height {
+    every x in 0..left {
+      identical(cell(after, row_size, y, x), cell(before, row_size, y, x))
+    }
+  }
+}
+
+// A write to part of one row leaves every other cell alone.
+pub proof fn write_stays_in_row<T: Exact>(
+  before: [T],
+  after: [T],
+  row_size: Int,
+  row: Int,
+  left: Int,
+  right: Int,
+  height: Int,
+) {
+  require 0 <= left <= right <= row_size
+  require agree_outside(before, after, row * row_size + left, row * row_size + right)
+  claim every y in 0..height {
+    every x in 0..row_size {
+      (y == row and left <= x < right)
+        or identical(cell(after, row_size, y, x), cell(before, row_size, y, x))
+    }
+  } by {
+    if y < row { mul_monotonic(y + 1, row, row_size) }
+    if y > row { mul_monotonic(row + 1, y, row_size) }
+    unfold cell
+  }
+}
