@@ -26,6 +26,11 @@ pub spec fn Block.row(self, y: Int) -> [u8] {
   range_list(0, @row_size).map(at => @level(y, at))
 }
 
+// The block has the source's rows from `top` on, as far as there are any.
+pub spec fn Block.starts_at(self, source: [List<u8>], top: Int) -> Bool {
+  every y in 0..block_rows { source.get(top + y) is not some(row) or @row(y) == row }
+}
+
 // Where the first pixel of a row's Pairs `number` has its level. The second's is a pixel later.
 pub spec fn first_byte<channels>(number: Int) -> Int {
   number / channels * 2 * channels + number % channels

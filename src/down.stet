@@ -31,7 +31,7 @@ const initial_sum = light.middle * one + one / 2
 // output row keeps its sums in the band's `first_slot`, and the rest follow it around the band.
 pub data Shares { kernels: [Kernel], top: u32, first_slot: Size }
 
-spec fn Shares.slot(self, y: Int, band: [Sums]) -> Int {
+pub spec fn Shares.slot(self, y: Int, band: [Sums]) -> Int {
   require band.size > 0
 
   slot_of(@first_slot + y, band.size)

@@ -51,3 +51,14 @@ pub proof fn write_stays_in_row<T: Exact>(
     unfold cell
   }
 }
+
+pub proof fn cells_make_row(items: [u8], row_size: Int, y: Int, row: [u8]) {
+  require y >= 0, row.size == row_size, row_size > 0
+  require every x in 0..row_size { cell(items, row_size, y, x) == row[x] }
+  claim 0 <= y * row_size and y * row_size + row_size <= items.size
+  claim items[y * row_size..y * row_size + row_size] == row
+
+  unfold cell
+  prove cell(items, row_size, y, row_size - 1) is not none
+  prove every x in 0..row_size { cell(items, row_size, y, x) == items[y * row_size + x] }
+}

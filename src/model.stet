@@ -1,13 +1,39 @@
 // What the package has to compute, a sample at a time and in numbers that can't overflow. The
 // claims compare the real passes with this, so it mustn't call them, or one slip would change both.
 
-part proofs/model
+part proofs/model, proofs/pictures
 
+import ./grid
 import ./image { Layout }
 import ./kernel { Kernel, one }
 import ./light
 
-// Returns a sample of an output row, whose kernel is `down`. `source` has the source's rows.
+// Returns the output's levels, a row after another. `source` has the source's rows.
+pub spec fn picture(source: [List<u8>], layout: Layout, columns: [Kernel], rows: [Kernel]) -> [u8] {
+  opaque
+
+  claim result.size == rows.size * (columns.size * layout.channels)
+
+  down = rows.last() else return []
+  picture(source, layout, columns, rows[..rows.size - 1])
+    + output_row(source, layout, columns, down)
+}
+
+// Returns the output row whose kernel is `down`.
+pub spec fn output_row(
+  source: [List<u8>],
+  layout: Layout,
+  columns: [Kernel],
+  down: Kernel,
+) -> [u8] {
+  opaque
+
+  claim result.size == columns.size * layout.channels
+  claim every at in 0..result.size { result[at] == level(source, layout, columns, down, at) }
+
+  range_list(0, columns.size * layout.channels).map(at => level(source, layout, columns, down, at))
+}
+
 pub spec fn level(
   source: [List<u8>],
   layout: Layout,

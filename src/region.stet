@@ -4,15 +4,19 @@
 // forgotten. So the band holds unfinished output rows, of which shrinking needs at most six however
 // great the reduction is. A band of source rows would grow with it.
 
-import ./across { Columns, Window, tile_size }
-import ./decode { Block, block_rows }
-import ./down { Shares, Sums }
-import ./kernel { Kernel }
+part proofs/region
 
-// Every call on a Region has to be given the columns and rows that it was made for.
+import ./across { Columns, Tile, Window, tile_size }
+import ./decode { Block, block_rows }
+import ./down { Lines, Shares, Sums, TileRows }
+import ./grid
+import ./kernel { Kernel }
+import ./light
+import ./model
+
 pub type Region {
   // The first source row of the next block.
-  top: Size,
+  pub readonly top: Size,
   pub readonly rows_finished: Size = 0,
   pub readonly band_rows: Size,
   // The sums of the unfinished rows, one tile after another.
@@ -20,8 +24,37 @@ pub type Region {
   window: Window,
 }
 
+// The region is for these columns and rows, and has read the rows of `source` that are above `top`.
+pub spec fn Region.has_read(self, columns: Columns, rows: [Kernel], source: [List<u8>]) -> Bool {
+  opaque
+
+  @is_for(rows) and columns.has_window(@window) and every number in 0..columns.tile_count() {
+    has_tile(@band, @band_rows, columns, rows, source, @top, number)
+  }
+}
+
+spec fn Region.is_for(self, rows: [Kernel]) -> Bool {
+  rows.size > 0
+    and kernel.in_order(rows)
+    and @band_rows > 0
+    and has_room(rows, rows[rows.size - 1].end(), @band_rows)
+    and (@top - rows[0].first) % block_rows == 0
+    and is_finished_count(rows, @top, @rows_finished)
+}
+
+// The first `count` rows need no source row from `top` on, and the rest do.
+pub spec fn is_finished_count(rows: [Kernel], top: Int, count: Int) -> Bool {
+  0 <= count <= rows.size and every y, row in rows { (y < count) == (row.end() <= top) }
+}
+
 pub fn Region.new(columns: Columns, rows: [Kernel]) -> Region {
   require rows.size > 0
+  proved require kernel.in_order(rows)
+  claim result.top == rows[0].first and result.rows_finished == 0
+  claim result.has_read(columns, rows, []) by {
+    unfold Region.has_read
+    unfold has_tile
+  }
 
   band_rows = most_unfinished(rows)
   Region {
@@ -34,11 +67,21 @@ pub fn Region.new(columns: Columns, rows: [Kernel]) -> Region {
 
 // Returns the most rows that are unfinished between two blocks, or 1 if there are never any.
 fn most_unfinished(rows: [Kernel]) -> Size {
-  var most = 1, started = 0, finished = 0
-  for top in rows[0].first..rows[rows.size - 1].end() by block_rows {
+  proved require rows.size > 0 and kernel.in_order(rows)
+  claim result > 0 and has_room(rows, rows[rows.size - 1].end(), result)
+
+  var most = 1, started = 0, finished = 0, top = rows[0].first
+  while top < rows[rows.size - 1].end() {
+    invariant most > 0 and (top - rows[0].first) % block_rows == 0 and has_room(rows, top, most)
+    invariant 0 <= started <= rows.size and 0 <= finished <= rows.size
+    invariant every y in 0..finished { rows[y].end() <= top }
+
     while started < rows.size and rows[started].first < top { started += 1 }
     while rows[finished].end() <= top { finished += 1 }
+    proof more_is_room(rows, top, most, max(most, started - finished))
     most = max(most, started - finished)
+    prove has_room_at(rows, top, most) by { unfold has_room_at }
+    top += block_rows
   }
 
   most
@@ -51,20 +94,51 @@ pub fn Region.add_block(
   rows: [Kernel],
   block: Block,
   edit levels: [u8],
+  source: ProofOnly<List<List<u8>>>,
 ) {
+  proved require @has_read(columns, rows, source) and columns.reads_within(block.row_size)
+  proved require block.starts_at(source, @top)
+
+  // Only the last block may be short.
+  proved require @top + block_rows <= source.size or every row in rows { row.end() <= source.size }
+
+  claim @has_read(columns, rows, source) by { unfold Region.has_read }
+  claim @top == old @top + block_rows
+  claim old @rows_finished <= @rows_finished and is_finished_count(rows, @top, @rows_finished)
+  claim model.picture(
+    source,
+    columns.layout(),
+    columns.kernels,
+    rows[old @rows_finished..@rows_finished],
+  ).is_prefix_of(levels)
+
+  proof unfold Region.has_read
   bottom = @top + block_rows
-  unfinished = rows[@rows_finished..]
-  shares = Shares {
-    kernels: unfinished[..unfinished.partition_point(row => row.first < bottom)],
-    top: u32(@top),
-    first_slot: @rows_finished % @band_rows,
-  }
+  shares = @next_shares(rows)
+  spec start = self
+  proof shares_fit(start, rows, shares, source.size)
+  prove has_levels(levels, columns, shares.kernels, source, bottom, 0) by { unfold has_levels }
+  prove columns.is_at_tile(@window, block, 0) by { unfold Columns.is_at_tile }
 
   var tile = [[i32(0); block_rows]; tile_size], tile_rows = [[[i32(0); 16]; 6]; block_rows]
   for number in 0..columns.tile_count() {
+    invariant columns.is_at_tile(@window, block, number)
+    invariant has_levels(levels, columns, shares.kernels, source, bottom, number * tile_size)
+    invariant every done in 0..number {
+      has_tile(@band, @band_rows, columns, rows, source, bottom, done)
+    }
+
+    invariant every later in number..columns.tile_count() {
+      has_tile(@band, @band_rows, columns, rows, source, @top, later)
+    }
+
     columns.filter(block, u32(number), edit @window, edit tile)
     down.turn(tile, edit tile_rows)
+
+    spec (band_before, levels_before) = (@band, levels)
     edit band = @band.chunk(number, @band_rows)
+    proof tile_has_lines(columns, source, block, @top, number, tile, tile_rows)
+    proof tile_is_in_slots(start, band_before, columns, rows, source, shares, @top, number)
     down.filter(
       tile_rows,
       shares,
@@ -72,10 +146,36 @@ pub fn Region.add_block(
       edit levels,
       u32(number * tile_size),
       u32(columns.row_size),
-      proof_only(down.Lines { lights: [], height: 0 }),
+      proof_only(tile_lines(columns, source, number)),
     )
+
+    proof {
+      tile_is_in_slots(start, @band, columns, rows, source, shares, bottom, number)
+      other_tiles_are_kept(band_before, @band, @band_rows, columns, rows, source, @top, number)
+      other_tiles_are_kept(band_before, @band, @band_rows, columns, rows, source, bottom, number)
+      tile_has_levels(levels_before, levels, columns, shares.kernels, source, bottom, number)
+    }
   }
 
-  @rows_finished += shares.kernels.count(row => row.end() <= bottom)
+  finished = shares.kernels.count(row => row.end() <= bottom)
+  proof finished_rows_come_first(shares.kernels, bottom)
+  proof rows_are_finished(levels, columns, shares.kernels, source, bottom, finished)
+  prove shares.kernels[..finished] == rows[@rows_finished..@rows_finished + finished]
+  prove is_finished_count(rows, bottom, @rows_finished + finished)
+  prove columns.has_window(@window) by { unfold Columns.is_at_tile }
+  @rows_finished += finished
   @top = bottom
+}
+
+fn Region.next_shares(self, rows: [Kernel]) -> Shares {
+  from rows
+  proved require @is_for(rows)
+  claim @has_shares(rows, result) by { unfold down.slot_of }
+
+  unfinished = rows[@rows_finished..]
+  Shares {
+    kernels: unfinished[..unfinished.partition_point(row => row.first < @top + block_rows)],
+    top: u32(@top),
+    first_slot: @rows_finished % @band_rows,
+  }
 }

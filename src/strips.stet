@@ -58,12 +58,13 @@ pub fn Strips.new(source: Dimensions, target: Dimensions, layout: Layout, count:
 pub fn Strips.add_rows(edit self, source_rows: [u8], bottom: Size) {
   (rows, row_size, joined) = (@rows[..], @source_row_size, @rows_joined)
   finished = rows.partition_point(row => row.end() <= bottom)
+  source: ProofOnly<List<List<u8>>> = proof_only([])
   @strips.parallel_each((_, edit strip) => {
     strip.levels.grow_to((finished - joined) * strip.columns.row_size, 0)
     for start in 0..source_rows.size by block_rows * row_size {
       block = Block { pixels: source_rows[start..], row_size }
       at = (strip.region.rows_finished - joined) * strip.columns.row_size
-      strip.region.add_block(strip.columns, rows, block, edit strip.levels[at..])
+      strip.region.add_block(strip.columns, rows, block, edit strip.levels[at..], source)
     }
   })
 

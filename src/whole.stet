@@ -44,6 +44,12 @@ fn scale_run(source: Image, columns: Columns, rows: [Kernel], edit levels: [u8])
   var run = Region(columns, rows)
   for top in rows[0].first..rows[rows.size - 1].end() by block_rows {
     block = Block { pixels: source.pixels[top * row_size..], row_size }
-    run.add_block(columns, rows, block, edit levels[run.rows_finished * columns.row_size..])
+    run.add_block(
+      columns,
+      rows,
+      block,
+      edit levels[run.rows_finished * columns.row_size..],
+      proof_only([]),
+    )
   }
 }
