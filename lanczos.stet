@@ -10,6 +10,7 @@ pub module
 
 import ./src/image
 import ./src/kernel
+import ./src/model
 import ./src/scaler
 import ./src/whole
 
@@ -36,12 +37,23 @@ pub fn thumbnail(source: Image, frame: Dimensions) -> Image {
     result.dimensions.fills(frame, scan)
   }
 
+  claim result == scale(source, result.dimensions)
+
   scale(source, source.dimensions.fit_within(frame))
 }
 
 // Scales a picture to exactly `target`, which may be larger or have another shape.
 pub fn scale(source: Image, target: Dimensions) -> Image {
+  spec columns = kernel.for_axis(source.dimensions.width, target.width)
+  spec rows = kernel.for_axis(source.dimensions.height, target.height)
+  spec color = source.pixels[..source.layout.channels]
+
   claim result.dimensions == target and result.layout == source.layout
+  claim result.pixels == model.picture(source.rows(), source.layout, columns, rows)
+  claim if source.is_flat(color) { result.is_flat(color) } by {
+    model.flat_rows(source.pixels, source.layout, source.dimensions.width, source.rows(), color)
+    model.flat_picture(source.rows(), source.layout, columns, rows, color)
+  }
 
   pixels = whole.scale(source, target)
   Image(target, source.layout, pixels) catch _ { panic("the pixels were made for the target") }

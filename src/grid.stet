@@ -7,6 +7,21 @@ pub spec fn cell<T: Exact>(items: [T], row_size: Int, y: Int, x: Int) -> T? {
   items.get(y * row_size + x)
 }
 
+// Row `y`, or nothing if the list doesn't have all of it.
+pub spec fn row_of(items: [u8], row_size: Int, y: Int) -> [u8] {
+  opaque
+
+  start = y * row_size
+  if 0 <= start <= start + row_size <= items.size { items[start..start + row_size] } else { [] }
+}
+
+// The list starts with these rows.
+pub spec fn has_rows(items: [u8], row_size: Int, rows: [List<u8>]) -> Bool {
+  row_size > 0
+    and rows.size * row_size <= items.size
+    and every y, row in rows { row == row_of(items, row_size, y) }
+}
+
 // The two lists differ at most from `from` up to `to`.
 pub spec fn agree_outside<T: Exact>(before: [T], after: [T], from: Int, to: Int) -> Bool {
   before.size == after.size

@@ -1,5 +1,6 @@
 // Pictures and their dimensions.
 
+import ./grid
 import ./kernel { Side, max_side }
 
 // How a pixel is stored. Each channel is one byte, and holds an sRGB level.
@@ -90,4 +91,22 @@ pub fn Image.row(self, y: Int) -> [u8] {
 
   row_size = @dimensions.width * @layout.channels
   @pixels[y * row_size..(y + 1) * row_size]
+}
+
+pub spec fn Image.rows(self) -> [List<u8>] {
+  opaque
+
+  claim result.size == @dimensions.height
+  claim grid.has_rows(@pixels, @dimensions.width * @layout.channels, result)
+
+  range_list(0, @dimensions.height)
+    .map(y => grid.row_of(@pixels, @dimensions.width * @layout.channels, y))
+}
+
+// Every pixel of the picture is `color`, which has a level for each channel.
+pub spec fn Image.is_flat(self, color: [u8]) -> Bool { is_all(@pixels, @layout, color) }
+
+pub spec fn is_all(levels: [u8], layout: Layout, color: [u8]) -> Bool {
+  color.size == layout.channels
+    and every at, level in levels { level == color[at % layout.channels] }
 }

@@ -6,10 +6,18 @@ import ./across { Columns }
 import ./decode { Block, block_rows }
 import ./image { Dimensions, Image }
 import ./kernel { Kernel }
+import ./model
 import ./region { Region }
 
 // Returns the pixels of the scaled picture.
 pub fn scale(source: Image, target: Dimensions) -> List<u8> {
+  claim result == model.picture(
+    source.rows(),
+    source.layout,
+    kernel.for_axis(source.dimensions.width, target.width),
+    kernel.for_axis(source.dimensions.height, target.height),
+  )
+
   scale_in_runs(source, target, run_count(source, target))
 }
 
@@ -24,32 +32,75 @@ fn run_count(source: Image, target: Dimensions) -> Int {
 
 fn scale_in_runs(source: Image, target: Dimensions, runs: Int) -> List<u8> {
   require 1 <= runs <= target.height
+  claim result == model.picture(
+    source.rows(),
+    source.layout,
+    kernel.for_axis(source.dimensions.width, target.width),
+    kernel.for_axis(source.dimensions.height, target.height),
+  )
 
   columns = Columns(kernel.for_axis(source.dimensions.width, target.width), source.layout)
   rows = kernel.for_axis(source.dimensions.height, target.height)
+  prove columns.reads_within(source.dimensions.width * source.layout.channels)
 
   var pixels = List.filled(columns.row_size * target.height, u8(0))
   tops = List.filled_by(runs + 1, run => run * target.height / runs)
+  prove tops[0] == 0 and tops[runs] == target.height
 
   // allow(slow-guard): There's only one bound to check for each run.
   parallel.parts(edit pixels, tops.map(top => top * columns.row_size), (run, edit levels) => {
+    invariant 0 <= tops[run] <= rows.size
+      and model.picture(source.rows(), source.layout, columns.kernels, rows[..tops[run]])
+        .is_prefix_of(pixels)
+
     scale_run(source, columns, rows[tops[run]..tops[run + 1]], edit levels)
+    proof model.pictures_join(
+      source.rows(),
+      source.layout,
+      columns.kernels,
+      rows,
+      tops[run],
+      tops[run + 1],
+    )
   })
 
   pixels
 }
 
 fn scale_run(source: Image, columns: Columns, rows: [Kernel], edit levels: [u8]) {
+  spec layout = columns.layout()
+
+  require rows.size > 0
+  proved require kernel.in_order(rows)
+    and every row in rows { row.end() <= source.dimensions.height }
+  proved require columns.reads_within(source.dimensions.width * source.layout.channels)
+  claim model.picture(source.rows(), layout, columns.kernels, rows).is_prefix_of(levels)
+
   row_size = source.dimensions.width * source.layout.channels
   var run = Region(columns, rows)
-  for top in rows[0].first..rows[rows.size - 1].end() by block_rows {
-    block = Block { pixels: source.pixels[top * row_size..], row_size }
+  proof region.source_grows(run, columns, rows, [], source.rows())
+  while run.rows_finished < rows.size {
+    invariant run.has_read(columns, rows, source.rows()) and run.rows_finished <= rows.size
+    invariant model.picture(source.rows(), layout, columns.kernels, rows[..run.rows_finished])
+      .is_prefix_of(levels)
+
+    finished = run.rows_finished
+    block = Block { pixels: source.pixels[run.top * row_size..], row_size }
+    proof decode.block_starts(block, source.pixels, source.rows(), 0, run.top)
     run.add_block(
       columns,
       rows,
       block,
-      edit levels[run.rows_finished * columns.row_size..],
-      proof_only([]),
+      edit levels[finished * columns.row_size..],
+      proof_only(source.rows()),
+    )
+    proof model.pictures_join(
+      source.rows(),
+      layout,
+      columns.kernels,
+      rows,
+      finished,
+      run.rows_finished,
     )
   }
 }

@@ -45,3 +45,169 @@ pub proof fn cells_make_picture(
     grid.cells_make_row(levels, row_size, y, output_row(source, layout, columns, rows[y]))
   }
 }
+
+// Runs of rows can be made apart.
+pub proof fn pictures_join(
+  source: [List<u8>],
+  layout: Layout,
+  columns: [Kernel],
+  rows: [Kernel],
+  from: Int,
+  to: Int,
+) {
+  require 0 <= from <= to <= rows.size
+  decreases to - from
+  claim picture(source, layout, columns, rows[..to])
+    == picture(source, layout, columns, rows[..from])
+      + picture(source, layout, columns, rows[from..to])
+
+  if from < to {
+    pictures_join(source, layout, columns, rows, from, to - 1)
+    prove rows[..to][..to - 1] == rows[..to - 1]
+      and rows[from..to][..to - from - 1] == rows[from..to - 1]
+    unfold picture(source, layout, columns, rows[..to])
+    unfold picture(source, layout, columns, rows[from..to])
+  }
+}
+
+// A sample doesn't change when source rows arrive that its kernel doesn't reach.
+pub proof fn later_rows_keep_sum(
+  source: [List<u8>],
+  longer: [List<u8>],
+  layout: Layout,
+  columns: [Kernel],
+  down: Kernel,
+  at: Int,
+  end: Int,
+) {
+  require 0 <= at < columns.size * layout.channels,
+    source.is_prefix_of(longer),
+    min(end, down.end()) <= source.size
+  claim partial_sum(down, column_lights(source, layout, columns, at), end)
+    == partial_sum(down, column_lights(longer, layout, columns, at), end)
+
+  sum_reads_only_before(
+    down,
+    column_lights(source, layout, columns, at),
+    column_lights(longer, layout, columns, at),
+    end,
+  )
+}
+
+// A flat color comes out exactly the same.
+pub proof fn flat_picture(
+  source: [List<u8>],
+  layout: Layout,
+  columns: [Kernel],
+  rows: [Kernel],
+  color: [u8],
+) {
+  require color.size == layout.channels, every down in rows { down.end() <= source.size }
+  require every row in source {
+    image.is_all(row, layout, color)
+      and every column in columns { column.end() * layout.channels <= row.size }
+  }
+
+  decreases rows.size
+  claim image.is_all(picture(source, layout, columns, rows), layout, color)
+
+  unfold picture(source, layout, columns, rows)
+  if rows.last() is some(down) {
+    flat_picture(source, layout, columns, rows[..rows.size - 1], color)
+    prove every at in 0..columns.size * layout.channels {
+      level(source, layout, columns, down, at) == color[at % layout.channels]
+    } by {
+      flat_level(source, layout, columns, down, color, at)
+    }
+
+    flat_parts_join(
+      picture(source, layout, columns, rows[..rows.size - 1]),
+      output_row(source, layout, columns, down),
+      layout,
+      color,
+      (rows.size - 1) * columns.size,
+    )
+  }
+}
+
+proof fn flat_parts_join(before: [u8], after: [u8], layout: Layout, color: [u8], pixels: Int) {
+  require image.is_all(before, layout, color),
+    image.is_all(after, layout, color),
+    before.size == pixels * layout.channels
+  claim image.is_all(before + after, layout, color) by { cases layout }
+}
+
+proof fn flat_level(
+  source: [List<u8>],
+  layout: Layout,
+  columns: [Kernel],
+  down: Kernel,
+  color: [u8],
+  at: Int,
+) {
+  require color.size == layout.channels,
+    down.end() <= source.size,
+    0 <= at < columns.size * layout.channels
+  require every row in source {
+    image.is_all(row, layout, color)
+      and every column in columns { column.end() * layout.channels <= row.size }
+  }
+
+  claim level(source, layout, columns, down, at) == color[at % layout.channels]
+
+  shade = color[at % layout.channels]
+  prove every y in 0..source.size {
+    across(source[y], layout, columns, at) == light.from_level(shade)
+  } by {
+    flat_row_stays_flat(source[y], layout, columns, color, at)
+  }
+
+  flat_stays_flat(down, column_lights(source, layout, columns, at), light.from_level(shade))
+  light.round_trip(shade)
+  unfold level
+  unfold nearest_level
+}
+
+// The pass across keeps a flat row's light exactly as it was.
+pub proof fn flat_row_stays_flat(
+  row: [u8],
+  layout: Layout,
+  columns: [Kernel],
+  color: [u8],
+  at: Int,
+) {
+  require image.is_all(row, layout, color), 0 <= at < columns.size * layout.channels
+  require every column in columns { column.end() * layout.channels <= row.size }
+  claim across(row, layout, columns, at) == light.from_level(color[at % layout.channels])
+
+  channel = at % layout.channels
+  lights = channel_lights(row, layout, channel)
+  prove every x in 0..lights.size { lights[x] == light.from_level(color[channel]) } by {
+    cases layout
+  }
+
+  prove columns[at / layout.channels].end() <= lights.size by { cases layout }
+  flat_stays_flat(columns[at / layout.channels], lights, light.from_level(color[channel]))
+  unfold across
+}
+
+// Each row of a flat picture is flat.
+pub proof fn flat_rows(pixels: [u8], layout: Layout, width: Int, rows: [List<u8>], color: [u8]) {
+  spec size = width * layout.channels
+
+  require image.is_all(pixels, layout, color), grid.has_rows(pixels, size, rows)
+
+  claim every y, row in rows { row.size == size and image.is_all(row, layout, color) } by {
+    mul_monotonic(y + 1, rows.size, size)
+    start = y * width
+    prove row == pixels[start * layout.channels..start * layout.channels + size] by {
+      unfold grid.row_of
+    }
+
+    prove every at in 0..size {
+      (start * layout.channels + at) % layout.channels == at % layout.channels
+    } by {
+      cases layout
+    }
+  }
+}

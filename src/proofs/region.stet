@@ -289,3 +289,67 @@ proof fn finished_rows_come_first(rows: [Kernel], bottom: Int) {
 
   if rows.size > 0 { finished_rows_come_first(rows[..rows.size - 1], bottom) }
 }
+
+// A region that has read some of a source has read the same of any source that starts that way.
+pub proof fn source_grows(
+  region: Region,
+  columns: Columns,
+  rows: [Kernel],
+  source: [List<u8>],
+  longer: [List<u8>],
+) {
+  require region.has_read(columns, rows, source), source.is_prefix_of(longer)
+  require region.top <= source.size or (rows.size > 0 and region.top == rows[0].first)
+  claim region.has_read(columns, rows, longer)
+
+  unfold Region.has_read
+  prove every number in 0..columns.tile_count() {
+    has_tile(region.band, region.band_rows, columns, rows, longer, region.top, number)
+  } by {
+    if region.top <= source.size {
+      prove has_tile(region.band, region.band_rows, columns, rows, source, region.top, number)
+      prove every y in 0..rows.size {
+        if grid.cell(region.band, region.band_rows, number, down.slot_of(y, region.band_rows))
+            is some(sums) {
+          tile_lines(columns, source, number).are_summed(sums, rows[y], region.top)
+            == tile_lines(columns, longer, number).are_summed(sums, rows[y], region.top)
+        }
+      } by {
+        sums_are_kept(columns, source, longer, number, rows[y], region.top)
+        unfold Lines.are_summed
+      }
+    }
+
+    unfold has_tile
+  }
+}
+
+proof fn sums_are_kept(
+  columns: Columns,
+  source: [List<u8>],
+  longer: [List<u8>],
+  number: Int,
+  row: Kernel,
+  top: Int,
+) {
+  spec before = tile_lines(columns, source, number).lights
+  spec after = tile_lines(columns, longer, number).lights
+
+  require 0 <= number * tile_size < columns.row_size,
+    source.is_prefix_of(longer),
+    top <= source.size
+
+  claim every at in 0..before.size {
+    model.partial_sum(row, before[at], top) == model.partial_sum(row, after[at], top)
+  } by {
+    model.later_rows_keep_sum(
+      source,
+      longer,
+      columns.layout(),
+      columns.kernels,
+      row,
+      number * tile_size + at,
+      top,
+    )
+  }
+}
