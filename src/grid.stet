@@ -22,6 +22,16 @@ pub spec fn has_rows(items: [u8], row_size: Int, rows: [List<u8>]) -> Bool {
     and every y, row in rows { row == row_of(items, row_size, y) }
 }
 
+// The list's first `count` rows.
+pub spec fn rows_of(items: [u8], row_size: Int, count: Int) -> [List<u8>] {
+  opaque
+
+  claim result.size == max(count, 0)
+    and every y, row in result { row == row_of(items, row_size, y) }
+
+  range_list(0, count).map(y => row_of(items, row_size, y))
+}
+
 // The two lists differ at most from `from` up to `to`.
 pub spec fn agree_outside<T: Exact>(before: [T], after: [T], from: Int, to: Int) -> Bool {
   before.size == after.size
@@ -76,4 +86,33 @@ pub proof fn cells_make_row(items: [u8], row_size: Int, y: Int, row: [u8]) {
   unfold cell
   prove cell(items, row_size, y, row_size - 1) is not none
   prove every x in 0..row_size { cell(items, row_size, y, x) == items[y * row_size + x] }
+}
+
+pub proof fn row_is_appended(before: [u8], after: [u8], row_size: Int, count: Int, row: [u8]) {
+  spec start = count * row_size
+
+  require count >= 0,
+    row.size == row_size,
+    0 <= start,
+    start + row_size <= min(before.size, after.size)
+  require after[..start] == before[..start], after[start..start + row_size] == row
+
+  claim rows_of(after, row_size, count + 1) == rows_of(before, row_size, count) + [row]
+
+  prove row_of(after, row_size, count) == row by { unfold row_of }
+  prefix_has_rows(before, row_size, count)
+  prefix_has_rows(after, row_size, count)
+}
+
+pub proof fn prefix_has_rows(items: [u8], row_size: Int, count: Int) {
+  spec prefix = items[..count * row_size]
+
+  require count >= 0, row_size >= 0, 0 <= count * row_size <= items.size
+
+  claim rows_of(prefix, row_size, count) == rows_of(items, row_size, count)
+
+  prove every y in 0..count { row_of(prefix, row_size, y) == row_of(items, row_size, y) } by {
+    mul_monotonic(y + 1, count, row_size)
+    unfold row_of
+  }
 }

@@ -99,8 +99,7 @@ pub spec fn Image.rows(self) -> [List<u8>] {
   claim result.size == @dimensions.height
   claim grid.has_rows(@pixels, @dimensions.width * @layout.channels, result)
 
-  range_list(0, @dimensions.height)
-    .map(y => grid.row_of(@pixels, @dimensions.width * @layout.channels, y))
+  grid.rows_of(@pixels, @dimensions.width * @layout.channels, @dimensions.height)
 }
 
 // Every pixel of the picture is `color`, which has a level for each channel.

@@ -1,21 +1,48 @@
 // Shares a streamed picture among the cores. Only a few rows are at hand, so the output is cut into
 // strips of columns.
 
+part proofs/strips
+
 import parallel
 import ./across { Columns }
 import ./decode { Block, block_rows }
 import ./image { Dimensions, Layout }
 import ./kernel { Kernel }
+import ./grid
+import ./model
 import ./region { Region }
 
 pub type Strips {
-  source_row_size: Size,
+  // The source's rows so far.
+  pub readonly source: ProofOnly<List<List<u8>>> = proof_only([]),
+  pub readonly layout: ProofOnly<Layout>,
+  pub readonly columns: ProofOnly<List<Kernel>>,
+  pub readonly source_row_size: Size,
   target_row_size: Size,
-  rows: List<Kernel>,
+  pub readonly rows: List<Kernel>,
   strips: List<Strip>,
   // The output so far, which has `rows_joined` rows and room for the rest.
   pixels: List<u8>,
+  rows_finished: Size = 0,
   rows_joined: Size = 0,
+}
+  claim @source_row_size > 0 and @target_row_size == @columns.size * @layout.channels
+  claim kernel.in_order(@rows) and @pixels.size == @rows.size * @target_row_size
+  claim @rows_joined <= @rows_finished
+    and region.is_finished_count(@rows, @source.size, @rows_finished)
+  claim model.picture(@source, @layout, @columns, @rows[..@rows_joined]).is_prefix_of(@pixels)
+  claim cover(@strips, @target_row_size) and every strip in @strips { strip.is_at(@progress()) }
+
+spec fn Strips.progress(self) -> Progress {
+  Progress {
+    source: @source,
+    source_row_size: @source_row_size,
+    layout: @layout,
+    columns: @columns,
+    rows: @rows,
+    joined: @rows_joined,
+    finished: @rows_finished,
+  }
 }
 
 // `left` is where the strip starts in an output row. `levels` has its part of each row that's been
@@ -33,19 +60,30 @@ pub fn count_for(target: Dimensions) -> Int {
 
 pub fn Strips.new(source: Dimensions, target: Dimensions, layout: Layout, count: Int) -> Strips {
   require 1 <= count <= target.width
+  claim result.source.size == 0 and result.layout == layout
+  claim result.source_row_size == source.width * layout.channels
+  claim result.columns == kernel.for_axis(source.width, target.width)
+  claim result.rows == kernel.for_axis(source.height, target.height)
 
-  all_columns = kernel.for_axis(source.width, target.width)
+  columns = kernel.for_axis(source.width, target.width)
   rows = kernel.for_axis(source.height, target.height)
+  source_row_size = source.width * layout.channels
+  start: ProofOnly<Progress> = proof_only(
+    Progress { source: [], source_row_size, layout, columns, rows, joined: 0, finished: 0 }
+  )
+  prove every column in columns { column.end() * layout.channels <= source_row_size }
+  lefts = List.filled_by(count + 1, number => number * target.width / count)
+  prove lefts[0] == 0 and lefts[count] == target.width
   strips = parallel.filled_by(count, number => {
-    (left, right) = (number * target.width / count, (number + 1) * target.width / count)
-    columns = Columns(all_columns[left..right], layout)
-    region = Region(columns, rows)
-    Strip { left: left * layout.channels, columns, region }
+    Strip(columns, lefts[number], lefts[number + 1], rows, layout, start)
   })
 
   target_row_size = target.width * layout.channels
+  prove cover(strips, target_row_size)
   Strips {
-    source_row_size: source.width * layout.channels,
+    layout: proof_only(layout),
+    columns: proof_only(columns),
+    source_row_size,
     target_row_size,
     rows,
     strips,
@@ -53,38 +91,234 @@ pub fn Strips.new(source: Dimensions, target: Dimensions, layout: Layout, count:
   }
 }
 
-// Takes the source's next rows, which end before row `bottom`. They have to be whole blocks, unless
-// they're the last.
-pub fn Strips.add_rows(edit self, source_rows: [u8], bottom: Size) {
-  (rows, row_size, joined) = (@rows[..], @source_row_size, @rows_joined)
-  finished = rows.partition_point(row => row.end() <= bottom)
-  source: ProofOnly<List<List<u8>>> = proof_only([])
-  @strips.parallel_each((_, edit strip) => {
-    strip.levels.grow_to((finished - joined) * strip.columns.row_size, 0)
-    for start in 0..source_rows.size by block_rows * row_size {
-      block = Block { pixels: source_rows[start..], row_size }
-      at = (strip.region.rows_finished - joined) * strip.columns.row_size
-      strip.region.add_block(strip.columns, rows, block, edit strip.levels[at..], source)
-    }
+// Makes the strip for the output's columns from `left` up to `right`.
+fn Strip.new(
+  all_columns: [Kernel],
+  left: Int,
+  right: Int,
+  rows: [Kernel],
+  layout: Layout,
+  start: ProofOnly<Progress>,
+) -> Strip {
+  require 0 <= left < right <= all_columns.size, rows.size > 0
+  proved require kernel.in_order(all_columns) and kernel.in_order(rows) and rows[0].first == 0
+  proved require every column in all_columns {
+    column.end() * layout.channels <= start.source_row_size
+  }
+
+  proved require identical(start, Progress {
+    ..start,
+    source: [],
+    layout,
+    columns: all_columns,
+    rows,
+    joined: 0,
+    finished: 0,
   })
 
-  if (finished - joined) * @target_row_size >= join_bytes or finished == @rows.size {
-    @join(finished)
+  claim result.is_at(start) by {
+    unfold Strip.is_at
+    cases layout
   }
+
+  claim result.left == left * layout.channels
+  claim result.left + result.columns.row_size == right * layout.channels
+
+  columns = Columns(all_columns[left..right], layout)
+  region = Region(columns, rows)
+  Strip { left: left * layout.channels, columns, region }
 }
 
-fn Strips.join(edit self, finished: Size) {
-  (strips, row_size) = (@strips[..], @target_row_size)
-  edit new_rows = @pixels[@rows_joined * row_size..finished * row_size]
-  parallel.each_index(finished - @rows_joined, y => {
-    edit row = new_rows.chunk(y, row_size)
-    for strip in strips {
-      size = strip.columns.row_size
-      row[strip.left..strip.left + size].copy_from(strip.levels.chunk(y, size))
+// Takes the source's next rows, which end before row `bottom`.
+pub fn Strips.add_rows(edit self, source_rows: [u8], bottom: Size) {
+  spec count = bottom - old @source.size
+
+  proved require count >= 0 and source_rows.size == count * @source_row_size
+
+  // They have to be whole blocks, unless they're the last.
+  proved require @source.size % block_rows == 0
+  proved require bottom % block_rows == 0 or every row in @rows { row.end() <= bottom }
+
+  claim @source == old @source + grid.rows_of(source_rows, @source_row_size, count)
+  claim @layout == old @layout and @columns == old @columns and @rows == old @rows
+  claim @source_row_size == old @source_row_size
+
+  (rows, row_size, joined) = (@rows[..], @source_row_size, @rows_joined)
+  finished = rows.partition_point(row => row.end() <= bottom)
+  before: ProofOnly<Progress> = proof_only(@progress())
+  after: ProofOnly<Progress> = proof_only(
+    Progress { ..before, source: @source + grid.rows_of(source_rows, row_size, count), finished }
+  )
+  prove region.is_finished_count(rows, bottom, finished)
+  prove is_next_batch(before, after, source_rows)
+  proof model.later_rows_keep_picture(@source, after.source, @layout, @columns, rows[..joined])
+  spec earlier = @strips
+  @strips.parallel_each((number, edit strip) => {
+    invariant @strips.size == earlier.size
+    invariant every done in 0..number {
+      @strips[done].is_at(after)
+        and @strips[done].left == earlier[done].left
+        and @strips[done].columns.row_size == earlier[done].columns.row_size
     }
+
+    invariant every later in number..earlier.size { identical(@strips[later], earlier[later]) }
+
+    strip.add_rows(rows, Block { pixels: source_rows, row_size }, joined, finished, before, after)
   })
 
-  @rows_joined = finished
+  (@source, @rows_finished) = (proof_only(after.source), finished)
+  if (finished - joined) * @target_row_size >= join_bytes or finished == @rows.size { @join() }
+}
+
+// `batch` is the first block of the new rows, and has the rest of them too.
+fn Strip.add_rows(
+  edit self,
+  rows: [Kernel],
+  batch: Block,
+  joined: Size,
+  finished: Size,
+  before: ProofOnly<Progress>,
+  after: ProofOnly<Progress>,
+) {
+  spec source = after.source
+  spec layout = after.layout
+
+  proved require @is_at(before) and is_next_batch(before, after, batch.pixels)
+  proved require rows == after.rows and batch.row_size == after.source_row_size
+  proved require joined == after.joined and finished == after.finished
+  claim @is_at(after) by { unfold Strip.is_at }
+  claim @left == old @left and @columns.row_size == old @columns.row_size
+
+  proof {
+    unfold Strip.is_at
+    region.source_grows(@region, @columns, rows, before.source, source)
+    model.later_rows_keep_picture(
+      before.source,
+      source,
+      layout,
+      @columns.kernels,
+      rows[joined..before.finished],
+    )
+  }
+
+  @levels.grow_to((finished - joined) * @columns.row_size, 0)
+  var start: Size = 0
+  while start < batch.pixels.size {
+    invariant @region.has_read(@columns, rows, source)
+    invariant before.source.size <= @region.top < source.size + block_rows
+      and @region.top % block_rows == 0
+    invariant start == (@region.top - before.source.size) * batch.row_size
+    invariant joined <= @region.rows_finished
+      and region.is_finished_count(rows, @region.top, @region.rows_finished)
+    invariant model.picture(source, layout, @columns.kernels, rows[joined..@region.rows_finished])
+      .is_prefix_of(@levels)
+
+    block = Block { ..batch, pixels: batch.pixels[start..] }
+    done = @region.rows_finished - joined
+    prove @region.top < source.size
+    proof decode.block_starts(block, batch.pixels, source, before.source.size, @region.top)
+    @region.add_block(
+      @columns,
+      rows,
+      block,
+      edit @levels[done * @columns.row_size..],
+      proof_only(source),
+    )
+    proof {
+      now_done = @region.rows_finished - joined
+      model.pictures_join(source, layout, @columns.kernels, rows[joined..], done, now_done)
+      prove rows[joined..][..done] == rows[joined..joined + done]
+      prove rows[joined..][..now_done] == rows[joined..@region.rows_finished]
+      prove rows[joined..][done..now_done] == rows[joined + done..@region.rows_finished]
+    }
+
+    start += block_rows * batch.row_size
+  }
+
+  prove @region.top >= source.size
+  prove region.is_finished_count(rows, @region.top, finished)
+  prove @region.rows_finished == finished
+}
+
+fn Strips.join(edit self) {
+  claim @source == old @source
+    and @layout == old @layout
+    and @columns == old @columns
+    and @rows == old @rows
+  claim @source_row_size == old @source_row_size
+
+  row_size = @target_row_size
+  spec now = @progress()
+  wanted: ProofOnly<List<u8>> =
+    proof_only(model.picture(@source, @layout, @columns, @rows[@rows_joined..@rows_finished]))
+  prove every strip in @strips {
+    every y in 0..@rows_finished - @rows_joined { strip.has_part(wanted, row_size, y) }
+  } by {
+    strip_has_parts(strip, now, wanted, row_size)
+  }
+
+  prove every strip in @strips { strip.is_at(Progress { ..now, joined: now.finished }) } by {
+    strip_is_joined(strip, now)
+  }
+
+  proof model.pictures_join(@source, @layout, @columns, @rows, @rows_joined, @rows_finished)
+
+  join_rows(
+    @strips,
+    @rows_finished - @rows_joined,
+    row_size,
+    edit @pixels[@rows_joined * row_size..@rows_finished * row_size],
+    wanted,
+  )
+  @rows_joined = @rows_finished
+}
+
+fn join_rows(
+  strips: [Strip],
+  count: Size,
+  row_size: Size,
+  edit rows: [u8],
+  wanted: ProofOnly<List<u8>>,
+) {
+  proved require cover(strips, row_size) and rows.size == wanted.size == count * row_size
+  proved require every strip in strips {
+    every y in 0..count { strip.has_part(wanted, row_size, y) }
+  }
+
+  claim rows == wanted
+
+  parallel.each_index(count, y => {
+    invariant y * row_size <= rows.size and rows[..y * row_size] == wanted[..y * row_size]
+
+    join_row(strips, y, edit rows.chunk(y, row_size), wanted)
+    proof unfold grid.row_of
+  })
+}
+
+inline fn join_row(strips: [Strip], y: Int, edit row: [u8], wanted: ProofOnly<List<u8>>) {
+  spec whole = grid.row_of(wanted, old row.size, y)
+
+  proved require cover(strips, row.size)
+    and every strip in strips { strip.has_part(wanted, row.size, y) }
+  claim row == whole
+
+  proof unfold Strip.has_part
+  prove whole.size == row.size by {
+    prove strips[0].has_part(wanted, row.size, y)
+    unfold grid.row_of
+  }
+
+  for number, strip in strips {
+    invariant every x in 0..(if number < strips.size { strips[number].left } else { row.size }) {
+      row.get(x) == whole.get(x)
+    }
+
+    size = strip.columns.row_size
+    part = strip.levels.chunk(y, size)
+    prove part == grid.row_of(strip.levels, size, y) by { unfold grid.row_of }
+    prove part == whole[strip.left..strip.left + size]
+    row[strip.left..strip.left + size].copy_from(part)
+  }
 }
 
 // Returns the most unfinished rows that a strip holds.
@@ -93,6 +327,7 @@ pub fn Strips.band_rows(self) -> Size { @strips[0].region.band_rows }
 // Returns the output's pixels, once every source row has been added.
 pub fn Strips.finish(take self) -> List<u8> {
   require @rows_joined == @rows.size
+  claim result == model.picture(@source, @layout, @columns, @rows)
 
   take @pixels
 }

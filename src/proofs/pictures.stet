@@ -70,6 +70,98 @@ pub proof fn pictures_join(
   }
 }
 
+pub proof fn picture_has_row(
+  levels: [u8],
+  source: [List<u8>],
+  layout: Layout,
+  columns: [Kernel],
+  rows: [Kernel],
+  y: Int,
+) {
+  spec row_size = columns.size * layout.channels
+
+  require 0 <= y < rows.size, picture(source, layout, columns, rows).is_prefix_of(levels)
+  decreases rows.size
+
+  claim grid.row_of(levels, row_size, y) == output_row(source, layout, columns, rows[y])
+
+  unfold picture(source, layout, columns, rows)
+  if y < rows.size - 1 {
+    picture_has_row(levels, source, layout, columns, rows[..rows.size - 1], y)
+  } else {
+    unfold grid.row_of
+  }
+}
+
+// So can strips of columns.
+pub proof fn columns_are_apart(
+  source: [List<u8>],
+  layout: Layout,
+  columns: [Kernel],
+  down: Kernel,
+  from: Int,
+  to: Int,
+) {
+  spec left = from * layout.channels
+  spec right = to * layout.channels
+
+  require 0 <= from <= to <= columns.size
+
+  claim 0 <= left <= right <= columns.size * layout.channels by { cases layout }
+  claim output_row(source, layout, columns[from..to], down)
+    == output_row(source, layout, columns, down)[left..right]
+
+  prove every at in 0..right - left {
+    level(source, layout, columns[from..to], down, at)
+      == level(source, layout, columns, down, left + at)
+  } by {
+    prove (left + at) / layout.channels == from + at / layout.channels
+        and (left + at) % layout.channels == at % layout.channels
+        and at / layout.channels < to - from by {
+      cases layout
+    }
+
+    prove every y in 0..source.size {
+      across(source[y], layout, columns[from..to], at)
+        == across(source[y], layout, columns, left + at)
+    } by {
+      unfold across
+    }
+
+    prove column_lights(source, layout, columns[from..to], at)
+      == column_lights(source, layout, columns, left + at)
+    unfold level
+  }
+}
+
+pub proof fn later_rows_keep_picture(
+  source: [List<u8>],
+  longer: [List<u8>],
+  layout: Layout,
+  columns: [Kernel],
+  rows: [Kernel],
+) {
+  require source.is_prefix_of(longer), every down in rows { down.end() <= source.size }
+  decreases rows.size
+  claim picture(source, layout, columns, rows) == picture(longer, layout, columns, rows)
+
+  unfold picture(source, layout, columns, rows)
+  unfold picture(longer, layout, columns, rows)
+  if rows.last() is some(down) {
+    later_rows_keep_picture(source, longer, layout, columns, rows[..rows.size - 1])
+    prove every at in 0..columns.size * layout.channels {
+      level(source, layout, columns, down, at) == level(longer, layout, columns, down, at)
+    } by {
+      later_rows_keep_sum(source, longer, layout, columns, down, at, down.end())
+      sum_is_complete(down, column_lights(source, layout, columns, at), down.end())
+      sum_is_complete(down, column_lights(longer, layout, columns, at), down.end())
+      unfold level
+    }
+
+    prove output_row(source, layout, columns, down) == output_row(longer, layout, columns, down)
+  }
+}
+
 // A sample doesn't change when source rows arrive that its kernel doesn't reach.
 pub proof fn later_rows_keep_sum(
   source: [List<u8>],
