@@ -29,7 +29,8 @@ spec fn Strip.is_at(self, now: Progress) -> Bool {
 
   @is_part_of(now.columns, now.layout, now.source_row_size)
     and @region.has_read(@columns, now.rows, now.source)
-    and @region.top == now.source.size.round_up(block_rows)
+    and @region.top % block_rows == 0
+    and now.source.size <= @region.top < now.source.size + block_rows
     and 0 <= now.joined <= now.finished <= now.rows.size
     and @region.rows_finished == now.finished
     and model.picture(now.source, now.layout, @columns.kernels, now.rows[now.joined..now.finished])
