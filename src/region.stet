@@ -103,6 +103,7 @@ pub fn Region.add_block(
   proved require @top + block_rows <= source.size or every row in rows { row.end() <= source.size }
 
   claim @has_read(columns, rows, source) by { unfold Region.has_read }
+  claim never allocates
   claim @top == old @top + block_rows
   claim old @rows_finished <= @rows_finished and is_finished_count(rows, @top, @rows_finished)
   claim model.picture(
