@@ -417,7 +417,12 @@ inline fn filter_couple<channels, pairs>(
   proved require weights.size > 0 and weights.size % (2 * pairs) == 0
   proved require has_small_low_parts<pairs>(weights) and carry_factor == 1 << (32 - low_bits(pairs))
   proved require has_margin(ring) and weights.size / 2 * channels <= ring.size - ring_margin
-  proved require every side in 0..2 { couple.places[side] < ring.size - ring_margin }
+  proved require weights.size < 1 << 27 and (ring.size - ring_margin) % channels == 0
+  proved require every side in 0..2 {
+    couple.places[side] < ring.size - ring_margin and couple.places[side] % channels == 0
+  }
+
+  claim never panics
   claim every sum in 0..2 * channels { is_exact<channels, pairs>(job, sum, result[sum]) }
 
   // A low sum starts each step from 1 to 65,536 below zero, which leaves just room for the largest

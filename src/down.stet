@@ -200,6 +200,7 @@ inline fn add_rows(
   proved require row.first <= from and from + rows.size <= min(row.end(), lines.height)
   proved require weights == row.weights[from - row.first..from - row.first + rows.size]
   proved require lines.are_summed(sums, row, from)
+  claim never panics
   claim lines.are_summed(sums, row, from + rows.size)
 
   for y, weight in weights {
@@ -223,6 +224,7 @@ inline fn add_row(row: [[i32; 16]; part_count], weight: i32, edit sums: Sums) {
 }
 
 inline fn round(sums: Sums, edit lights: [u16; tile_size]) {
+  claim never panics
   claim every at in 0..tile_size { is_rounded(sums, lights, at) }
 
   for third in 0..3 {

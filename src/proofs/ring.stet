@@ -167,14 +167,30 @@ proof fn ring_has_couple<channels>(
   require plan.is_couple(job.couple, left, right), window.next_chunk == job.couple.chunk_end
   require job.weights.size == 2 * plan.span()
   claim has_margin(job.ring) and plan.span() * channels <= job.ring.size - ring_margin
-  claim every side in 0..2 { job.couple.places[side] < job.ring.size - ring_margin }
+  claim (job.ring.size - ring_margin) % channels == 0
+  claim every side in 0..2 {
+    job.couple.places[side] < job.ring.size - ring_margin
+      and job.couple.places[side] % channels == 0
+  }
+
   claim job.finds<channels>(block, 0, left.first / 2 * channels)
   claim job.finds<channels>(block, 1, right.first / 2 * channels)
 
   unfold Plan.is_couple
   prove plan.span() >= 1
+  places_are_whole_pairs<channels>(plan, left.first / 2)
+  places_are_whole_pairs<channels>(plan, right.first / 2)
   ring_has_side<channels>(plan, window, block, job, 0, left.first / 2 * channels)
   ring_has_side<channels>(plan, window, block, job, 1, right.first / 2 * channels)
+}
+
+proof fn places_are_whole_pairs<channels>(plan: Plan, pair: Int) {
+  spec start = pair * channels - plan.first_chunk * chunk_size
+
+  claim start.floor_mod(plan.ring_size()) % channels == 0
+
+  chunks = start.floor_div(plan.ring_size()) * plan.ring_chunks
+  prove start.floor_mod(plan.ring_size()) == start - chunks * chunk_size
 }
 
 proof fn ring_has_side<channels>(
