@@ -119,22 +119,17 @@ pub fn Columns.new(kernels: [Kernel], layout: Layout) -> Columns {
   plan = Plan(kernels, layout)
   var couples = List<Couple>(), weights = List<PairWeights>()
   weights.reserve_exact(kernels.size.round_up(2) * plan.span())
-  prove plan.lays_out(kernels, couples, weights) by { unfold Plan.lays_out }
   for x in 0..kernels.size.ceil_div(2) {
-    invariant couples.size == x and plan.lays_out(kernels, couples, weights)
-
     (left, right) = (kernels[2 * x], kernels[min(2 * x + 1, kernels.size - 1)])
     prove plan.has_room(kernel_of(kernels, x, 0), kernel_of(kernels, x, 1))
     spec before = weights
     couple = plan.couple(left, right)
     plan.add_weights(left, right, edit weights)
-    prove weights == before + weights[before.size..]
     proof couple_is_laid_out(plan, kernels, couples, before, couple, weights[before.size..])
     couples.push(couple)
   }
 
   carry_factor = joined(0, 1 << (16 - low_bits(plan.split.pairs)))
-  prove carry_factor * high_unit(plan.split.pairs) == 1 << 32 by { cases plan.split }
   Columns {
     kernels: proof_only(kernels),
     plan,
@@ -151,8 +146,6 @@ fn Plan.new(kernels: [Kernel], layout: Layout) -> Plan {
   claim result.layout == layout
   claim every x in 0..(kernels.size + 1) / 2 {
     result.has_room(kernel_of(kernels, x, 0), kernel_of(kernels, x, 1))
-  } by {
-    cases layout
   }
 
   var longest = 0, widest_gap = 0
@@ -175,7 +168,6 @@ fn Plan.new(kernels: [Kernel], layout: Layout) -> Plan {
   split = best_split(kernels, longest)
   steps = longest.ceil_div(split.pairs)
   span = steps * split.pairs
-  prove span >= longest by { cases split }
   Plan {
     layout,
     split,
@@ -198,7 +190,7 @@ fn best_split(kernels: [Kernel], longest: Int) -> Split {
 // the high parts' sum then fits an i32. With 14, it needs one for the even pairs and another for
 // the odd pairs, which also takes the carries and the rounding.
 fn Split.fits(self, column: Kernel) -> Bool {
-  claim if result { suits(column, @pairs) } by { unfold suits }
+  claim if result { suits(column, @pairs) }
 
   var totals = [0; 2], largest = 0
   for at, weight in column.weights {
@@ -207,7 +199,7 @@ fn Split.fits(self, column: Kernel) -> Bool {
     invariant totals[1] == high_total(column, @pairs, 1, column.first + at)
 
     high = parts(weight, low_bits(@pairs)).0.abs()
-    prove high == high_part(weight, @pairs).abs() by { cases self }
+    prove high == high_part(weight, @pairs).abs()
     largest = max(largest, high)
     totals[(at + column.first % 2) / 2 % 2] += high
   }
@@ -230,7 +222,7 @@ fn joined(first: Int, second: Int) -> i32 {
 
 fn Plan.couple(self, left: Kernel, right: Kernel) -> Couple {
   proved require @has_room(left, right)
-  claim @is_couple(result, left, right) by { unfold Plan.is_couple }
+  claim @is_couple(result, left, right)
 
   Couple {
     places: [@place_of(left), @place_of(right)],
@@ -248,15 +240,10 @@ fn Plan.add_weights(self, left: Kernel, right: Kernel, edit weights: List<PairWe
 
   proved require suits(left, @split.pairs) and suits(right, @split.pairs)
   claim weights.size == start + 2 * @span() and weights[..start] == old weights
-  claim are_couple_weights(weights[start..], left, right, @split.pairs) by {
-    unfold are_couple_weights
-  }
+  claim are_couple_weights(weights[start..], left, right, @split.pairs)
 
   for pair in 0..@span() {
     invariant weights.size == start + 2 * pair and weights[..start] == old weights
-    invariant every at in 0..2 * pair {
-      are_weights(weights[start + at], if at % 2 == 0 { left } else { right }, at / 2, @split.pairs)
-    }
 
     weights.push(pair_weights(left, pair, @split))
     weights.push(pair_weights(right, pair, @split))
@@ -265,11 +252,7 @@ fn Plan.add_weights(self, left: Kernel, right: Kernel, edit weights: List<PairWe
 
 // A pair starts at an even pixel, so a kernel may be padded before its first weight too.
 inline fn pair_weights(column: Kernel, pair: Int, split: Split) -> PairWeights {
-  claim if suits(column, split.pairs) { are_weights(result, column, pair, split.pairs) } by {
-    unfold suits
-    unfold are_weights
-    cases split
-  }
+  claim if suits(column, split.pairs) { are_weights(result, column, pair, split.pairs) }
 
   bits = low_bits(split.pairs)
   at = 2 * pair - column.first % 2
@@ -289,16 +272,12 @@ pub fn Columns.new_window(self) -> Window {
 // Filters a block's tile `number`.
 pub fn Columns.filter(self, block: Block, number: u32, edit window: Window, edit tile: Tile) {
   proved require @reads_within(block.row_size) and @is_at_tile(window, block, number)
-  claim @is_at_tile(window, block, number + 1) by { unfold Columns.is_at_tile }
+  claim @is_at_tile(window, block, number + 1)
   claim every at in 0..tile_size { @has_lights(block, number * tile_size + at, tile[at]) }
 
-  proof unfold Columns.is_at_tile
   if number == 0 {
     (window.next_chunk, window.next_place) = (@plan.first_chunk, 0)
     prove @is_ready<1>(window, block, 0) and @is_ready<3>(window, block, 0) by {
-      couple_is_next(self, 0)
-      prove @plan.span() * @layout().channels >= 0
-      unfold Plan.is_couple
       unfold Window.holds
     }
   }
@@ -333,12 +312,9 @@ simd fn filter_tile<channels, pairs>(
   first = Int(number) * tile_couples
   for x in 0..min(tile_couples, columns.couples.size - first) {
     invariant columns.is_ready<channels>(window, block, first + x)
-    invariant every at in 0..2 * channels * x { columns.has_lights(block, start + at, tile[at]) }
 
     couple = columns.couples[first + x]
     while window.next_chunk < couple.chunk_end {
-      invariant columns.is_ready<channels>(window, block, first + x)
-
       window.advance<channels>(block, proof_only(columns.plan))
     }
 
@@ -347,7 +323,6 @@ simd fn filter_tile<channels, pairs>(
     proof {
       (left, right) =
         (kernel_of(columns.kernels, first + x, 0), kernel_of(columns.kernels, first + x, 1))
-      prove weights.size == 2 * columns.plan.span()
       prove weights == nth_chunk(columns.weights, first + x, 2 * columns.plan.span()) by {
         unfold nth_chunk
       }
@@ -367,12 +342,6 @@ simd fn filter_tile<channels, pairs>(
       tile[2 * channels * x + at] = sums[at]
     }
   }
-
-  prove every at in 0..tile_size {
-    if start + at >= columns.row_size { columns.has_lights(block, start + at, tile[at]) }
-  } by {
-    unfold Columns.has_lights
-  }
 }
 
 inline fn Window.advance<channels>(edit self, block: Block, plan: ProofOnly<Plan>) {
@@ -380,27 +349,14 @@ inline fn Window.advance<channels>(edit self, block: Block, plan: ProofOnly<Plan
   claim @holds<channels>(plan, block) and @next_chunk == old @next_chunk + 1
 
   proof unfold Window.holds
-  proof moves_around((@next_chunk - plan.first_chunk) * chunk_size, chunk_size, plan.ring_size())
   ring_size = @ring.size - ring_margin
   end = @next_place + chunk_size
-  prove end <= ring_size
   decode.chunk<channels>(block, @next_chunk, edit @ring[@next_place..end])
-  prove every place in @next_place..end {
-    block.has_pairs<channels>(@next_chunk * chunk_size + place - @next_place, @ring[place])
-  }
 
   if @next_place == 0 {
-    spec decoded = @ring
-    for at in 0..ring_margin {
-      invariant @ring.size == decoded.size
-        and every place in 0..ring_size { @ring[place] == decoded[place] }
-      invariant every done in 0..at { @ring[ring_size + done] == @ring[done] }
-
-      @ring[ring_size + at] = @ring[at]
-    }
+    for at in 0..ring_margin { @ring[ring_size + at] = @ring[at] }
   }
 
-  prove has_margin(@ring)
   @next_chunk += 1
   @next_place = if end == ring_size { 0 } else { end }
 }
@@ -465,8 +421,6 @@ inline fn filter_couple<channels, pairs>(
 
           sum = side * channels + channel
           pair_lights = lights[pair * channels + channel]
-          prove pair_lights
-            == ring_item(ring, couple.places[side] + (done + pair) * channels + channel)
           proof pairs_are_added<channels, pairs>(
             job,
             side,
@@ -498,10 +452,6 @@ inline fn filter_couple<channels, pairs>(
         is_summed<channels, pairs>(job, s, done + pairs, 0, low[s], even[s], odd[s])
       }
 
-      invariant every s in sum..2 * channels {
-        is_summed<channels, pairs>(job, s, done, pairs, low[s], even[s], odd[s])
-      }
-
       proof lanes_carry<channels, pairs>(
         job,
         sum,
@@ -520,8 +470,6 @@ inline fn filter_couple<channels, pairs>(
 
   var sums = [[i32(0); block_rows]; 2 * channels]
   for sum in 0..2 * channels {
-    invariant every s in 0..sum { is_exact<channels, pairs>(job, s, sums[s]) }
-
     sums[sum] = rounded_lanes<pairs>(low[sum], even[sum], odd[sum])
     proof lanes_are_exact<channels, pairs>(job, sum, done, low[sum], even[sum], odd[sum], sums[sum])
   }
@@ -534,13 +482,8 @@ inline fn add_products(edit sums: Lanes, pairs: Pairs, weights: i32) {
   claim sums == with_products(old sums, pairs, weights)
 
   for y in 0..block_rows {
-    invariant every row in 0..block_rows {
-      sums[row]
-        == if row < y { with_products(old sums, pairs, weights)[row] } else { (old sums)[row] }
-    }
-
     both = (low_half(pairs[y]) * low_half(weights)) +% ((pairs[y] >> 16) * (weights >> 16))
-    prove both == i32.wrap(products(pairs[y], weights)) by { unfold products }
+    prove both == i32.wrap(products(pairs[y], weights))
     sums[y] = sums[y] +% both
   }
 }

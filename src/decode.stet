@@ -40,16 +40,6 @@ pub proof fn block_starts(block: Block, pixels: [u8], source: [List<u8>], first:
   require 0 <= (top - first) * size <= pixels.size, block.pixels == pixels[(top - first) * size..]
 
   claim block.starts_at(source, top)
-
-  prove every y in 0..block_rows {
-    if top + y < source.size { block.row(y) == source[top + y] }
-  } by {
-    start = (top + y - first) * size
-    mul_monotonic(top + y - first + 1, source.size - first, size)
-    prove source[top + y] == source[first..][top + y - first]
-    prove source[top + y] == pixels[start..start + size] by { unfold grid.row_of }
-    prove every at in 0..size { block.row(y)[at] == pixels[start + at] }
-  }
 }
 
 // Where the first pixel of a row's Pairs `number` has its level. The second's is a pixel later.
@@ -90,14 +80,6 @@ pub simd fn chunk<channels>(block: Block, number: Size, edit lights: [Pairs]) {
     }
   } else {
     padded_chunk<channels>(block, start, edit lights)
-  }
-
-  prove is_chunk<channels>(block, start, lights)
-  prove every at in 0..chunk_size {
-    block.has_pairs<channels>(number * chunk_size + at, lights[at])
-  } by {
-    prove first_byte<channels>(number * chunk_size + at) == start + first_byte<channels>(at)
-    unfold block.has_pairs<channels>(number * chunk_size + at, lights[at])
   }
 }
 
@@ -146,9 +128,6 @@ inline fn convert<channels>(pixels: [u8], row_size: Size, edit lights: [Pairs]) 
     }
 
     rows[y] = paired<channels>(pixels[y * row_size..y * row_size + load_bytes])
-    prove every x in 0..chunk_size / 2 { block.has_word<channels>(y, x, rows[y][x]) } by {
-      unfold block.has_word<channels>(y, x, rows[y][x])
-    }
   }
 
   var columns = [[u32(0); block_rows]; 16]
@@ -161,8 +140,6 @@ inline fn convert<channels>(pixels: [u8], row_size: Size, edit lights: [Pairs]) 
       invariant every column in 0..x {
         every row in 0..block_rows { columns[column][row] == rows[row][column] }
       }
-
-      invariant every row in 0..y { columns[x][row] == rows[row][x] }
 
       columns[x][y] = rows[y][x]
     }

@@ -8,10 +8,10 @@ part proofs/down
 
 import ./across { Tile, tile_size }
 import ./decode { block_rows }
+import ./grid
 import ./kernel { Kernel, fraction_bits, one }
 import ./light
 import ./model
-import ./grid
 
 // A tile's 48 samples make 3 vectors of i32s, but 6 of Ints. The instruction that multiplies one
 // into the other reads only the even lanes, so each 16 samples are held as the even ones and then
@@ -53,13 +53,9 @@ pub spec fn Shares.fit(self, band_size: Int, source_height: Int) -> Bool {
 pub simd fn turn(tile: Tile, edit rows: TileRows) {
   claim every y in 0..block_rows {
     every at in 0..tile_size { sample(rows[y], at) == tile[at][y] }
-  } by {
-    unfold sample
   }
 
   for third in 0..3 {
-    invariant every y in 0..block_rows { is_turned(tile, rows[y], y, third) }
-
     var columns = [[i32(0); block_rows]; 16]
     for x in 0..16 { columns[x] = tile[16 * third + x] }
     for y in 0..block_rows {
@@ -70,9 +66,6 @@ pub simd fn turn(tile: Tile, edit rows: TileRows) {
       var row = [i32(0); 16], odd = [i32(0); 16]
       for x in 0..16 { row[x] = columns[x][y] }
       for x in 0..16 { odd[x] = row[x | 1] }
-      prove every x in 0..8 {
-        row[2 * x] == tile[16 * third + 2 * x][y] and odd[2 * x] == tile[16 * third + 2 * x + 1][y]
-      }
 
       rows[y][2 * third] = row
       rows[y][2 * third + 1] = odd
@@ -116,7 +109,6 @@ pub simd fn filter(
 
   top = Int(shares.top)
   var lights = [u16(0); tile_size], slot = shares.first_slot, at = Int(left)
-  prove slot == shares.slot(0, band) by { unfold slot_of }
   for y, row in shares.kernels {
     invariant slot == shares.slot(y, band)
     invariant at == y * row_size + left or (y > 0 and kernels[y - 1].end() > bottom)
@@ -126,22 +118,14 @@ pub simd fn filter(
       }
     }
 
+    // A row that's left in the band stays there. No later one of this block takes its slot.
     invariant every done in 0..y {
       if kernels[done].end() > bottom {
         lines.are_summed(band[shares.slot(done, band)], kernels[done], bottom)
       }
     }
 
-    invariant every done in 0..y {
-      if kernels[done].end() <= bottom {
-        lines.are_written(levels, row_size, left, done, kernels[done])
-      }
-    }
-
-    invariant grid.agree_before(old levels, levels, row_size, left, kernels.size)
-
     var sums = [[initial_sum; 8]; part_count]
-    prove lines.are_summed(sums, row, row.first) by { unfold Lines.are_summed }
     if row.first < top { copy_sums(band[slot], edit sums) }
 
     (from, to) = (max(row.first, top), min(row.end(), top + block_rows))
@@ -159,7 +143,6 @@ pub simd fn filter(
       proof narrowing_is_exact(lines, sums, row, lights)
       spec before = levels
       write(lights, edit levels[at..at + min(tile_size, Int(row_size) - left)])
-      prove at == y * row_size + left
       prove lines.are_written(levels, row_size, left, y, row) by { unfold grid.cell }
       proof grid.write_stays_in_row(
         before,
@@ -173,12 +156,10 @@ pub simd fn filter(
       at += row_size
     }
 
-    proof slots_follow(shares.first_slot + y, band.size)
     slot = if slot + 1 == band.size { 0 } else { slot + 1 }
   }
 }
 
-// A part at a time, the sums stay in registers.
 inline fn copy_sums(from: Sums, edit to: Sums) {
   claim to == from
 
@@ -204,8 +185,6 @@ inline fn add_rows(
   claim lines.are_summed(sums, row, from + rows.size)
 
   for y, weight in weights {
-    invariant lines.are_summed(sums, row, from + y)
-
     spec before = sums
     add_row(rows[y], weight, edit sums)
     proof share_is_exact(lines, before, sums, row, from + y, rows[y])

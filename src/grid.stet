@@ -71,21 +71,8 @@ pub proof fn write_stays_in_row<T: Exact>(
         or identical(cell(after, row_size, y, x), cell(before, row_size, y, x))
     }
   } by {
-    if y < row { mul_monotonic(y + 1, row, row_size) }
-    if y > row { mul_monotonic(row + 1, y, row_size) }
     unfold cell
   }
-}
-
-pub proof fn cells_make_row(items: [u8], row_size: Int, y: Int, row: [u8]) {
-  require y >= 0, row.size == row_size, row_size > 0
-  require every x in 0..row_size { cell(items, row_size, y, x) == row[x] }
-  claim 0 <= y * row_size and y * row_size + row_size <= items.size
-  claim items[y * row_size..y * row_size + row_size] == row
-
-  unfold cell
-  prove cell(items, row_size, y, row_size - 1) is not none
-  prove every x in 0..row_size { cell(items, row_size, y, x) == items[y * row_size + x] }
 }
 
 pub proof fn row_is_appended(before: [u8], after: [u8], row_size: Int, count: Int, row: [u8]) {
@@ -98,10 +85,6 @@ pub proof fn row_is_appended(before: [u8], after: [u8], row_size: Int, count: In
   require after[..start] == before[..start], after[start..start + row_size] == row
 
   claim rows_of(after, row_size, count + 1) == rows_of(before, row_size, count) + [row]
-
-  prove row_of(after, row_size, count) == row by { unfold row_of }
-  prefix_has_rows(before, row_size, count)
-  prefix_has_rows(after, row_size, count)
 }
 
 pub proof fn prefix_has_rows(items: [u8], row_size: Int, count: Int) {
@@ -110,9 +93,4 @@ pub proof fn prefix_has_rows(items: [u8], row_size: Int, count: Int) {
   require count >= 0, row_size >= 0, 0 <= count * row_size <= items.size
 
   claim rows_of(prefix, row_size, count) == rows_of(items, row_size, count)
-
-  prove every y in 0..count { row_of(prefix, row_size, y) == row_of(items, row_size, y) } by {
-    mul_monotonic(y + 1, count, row_size)
-    unfold row_of
-  }
 }

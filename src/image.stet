@@ -88,9 +88,7 @@ pub fn Image.new(dimensions: Dimensions, layout: Layout, take pixels: List<u8>) 
 
 pub fn Image.row(self, y: Int) -> [u8] {
   require 0 <= y < @dimensions.height
-  claim result == @rows()[y] and result.size == @dimensions.width * @layout.channels by {
-    unfold grid.row_of
-  }
+  claim result == @rows()[y] and result.size == @dimensions.width * @layout.channels
 
   row_size = @dimensions.width * @layout.channels
   @pixels[y * row_size..(y + 1) * row_size]

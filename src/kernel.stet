@@ -39,8 +39,6 @@ pub fn for_axis(source: Side, target: Side) -> List<Kernel> {
   claim result.size == target and in_order(result)
   claim result[0].first == 0 and every each_kernel in result { each_kernel.end() <= source }
 
-  prove first_of(source, target, 0) == 0 by { unfold first_of }
-
   // A short axis takes less time than waking the other cores would.
   if max(source, target) < 256 {
     return List.filled_by(target, position => for_pixel(source, target, position))

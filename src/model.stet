@@ -34,6 +34,7 @@ pub spec fn output_row(
   range_list(0, columns.size * layout.channels).map(at => level(source, layout, columns, down, at))
 }
 
+// Returns that row's sample `at`.
 pub spec fn level(
   source: [List<u8>],
   layout: Layout,

@@ -51,10 +51,7 @@ pub fn Region.new(columns: Columns, rows: [Kernel]) -> Region {
   require rows.size > 0
   proved require kernel.in_order(rows)
   claim result.top == rows[0].first and result.rows_finished == 0
-  claim result.has_read(columns, rows, []) by {
-    unfold Region.has_read
-    unfold has_tile
-  }
+  claim result.has_read(columns, rows, [])
 
   band_rows = most_unfinished(rows)
   Region {
@@ -73,14 +70,12 @@ fn most_unfinished(rows: [Kernel]) -> Size {
   var most = 1, started = 0, finished = 0, top = rows[0].first
   while top < rows[rows.size - 1].end() {
     invariant most > 0 and (top - rows[0].first) % block_rows == 0 and has_room(rows, top, most)
-    invariant 0 <= started <= rows.size and 0 <= finished <= rows.size
     invariant every y in 0..finished { rows[y].end() <= top }
 
     while started < rows.size and rows[started].first < top { started += 1 }
     while rows[finished].end() <= top { finished += 1 }
-    proof more_is_room(rows, top, most, max(most, started - finished))
     most = max(most, started - finished)
-    prove has_room_at(rows, top, most) by { unfold has_room_at }
+    prove has_room_at(rows, top, most)
     top += block_rows
   }
 
@@ -113,16 +108,14 @@ pub fn Region.add_block(
     rows[old @rows_finished..@rows_finished],
   ).is_prefix_of(levels)
 
-  proof unfold Region.has_read
   bottom = @top + block_rows
   shares = @next_shares(rows)
   spec start = self
   proof shares_fit(start, rows, shares, source.size)
-  prove has_levels(levels, columns, shares.kernels, source, bottom, 0) by { unfold has_levels }
-  prove columns.is_at_tile(@window, block, 0) by { unfold Columns.is_at_tile }
 
   var tile = [[i32(0); block_rows]; tile_size], tile_rows = [[[i32(0); 16]; 6]; block_rows]
   for number in 0..columns.tile_count() {
+    // The tiles come in order, as the ring needs, and those that are done have their levels.
     invariant columns.is_at_tile(@window, block, number)
     invariant has_levels(levels, columns, shares.kernels, source, bottom, number * tile_size)
     invariant every done in 0..number {
@@ -161,9 +154,6 @@ pub fn Region.add_block(
   finished = shares.kernels.count(row => row.end() <= bottom)
   proof finished_rows_come_first(shares.kernels, bottom)
   proof rows_are_finished(levels, columns, shares.kernels, source, bottom, finished)
-  prove shares.kernels[..finished] == rows[@rows_finished..@rows_finished + finished]
-  prove is_finished_count(rows, bottom, @rows_finished + finished)
-  prove columns.has_window(@window) by { unfold Columns.is_at_tile }
   @rows_finished += finished
   @top = bottom
 }
@@ -171,7 +161,7 @@ pub fn Region.add_block(
 fn Region.next_shares(self, rows: [Kernel]) -> Shares {
   from rows
   proved require @is_for(rows)
-  claim @has_shares(rows, result) by { unfold down.slot_of }
+  claim @has_shares(rows, result)
 
   unfinished = rows[@rows_finished..]
   Shares {

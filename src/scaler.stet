@@ -1,8 +1,8 @@
 // Scales a picture as its rows arrive. They wait until there's a batch of them to filter.
 
 import ./decode { block_rows }
-import ./image { Dimensions, Image, Layout, WrongByteCount }
 import ./grid
+import ./image { Dimensions, Image, Layout, WrongByteCount }
 import ./kernel
 import ./model
 import ./strips { Strips }

@@ -6,9 +6,9 @@ part proofs/strips
 import parallel
 import ./across { Columns }
 import ./decode { Block, block_rows }
+import ./grid
 import ./image { Dimensions, Layout }
 import ./kernel { Kernel }
-import ./grid
 import ./model
 import ./region { Region }
 
@@ -116,10 +116,7 @@ fn Strip.new(
     finished: 0,
   })
 
-  claim result.is_at(start) by {
-    unfold Strip.is_at
-    cases layout
-  }
+  claim result.is_at(start)
 
   claim result.left == left * layout.channels
   claim result.left + result.columns.row_size == right * layout.channels
@@ -149,19 +146,14 @@ pub fn Strips.add_rows(edit self, source_rows: [u8], bottom: Size) {
   after: ProofOnly<Progress> = proof_only(
     Progress { ..before, source: @source + grid.rows_of(source_rows, row_size, count), finished }
   )
-  prove region.is_finished_count(rows, bottom, finished)
-  prove is_next_batch(before, after, source_rows)
   proof model.later_rows_keep_picture(@source, after.source, @layout, @columns, rows[..joined])
   spec earlier = @strips
   @strips.parallel_each((number, edit strip) => {
-    invariant @strips.size == earlier.size
     invariant every done in 0..number {
       @strips[done].is_at(after)
         and @strips[done].left == earlier[done].left
         and @strips[done].columns.row_size == earlier[done].columns.row_size
     }
-
-    invariant every later in number..earlier.size { identical(@strips[later], earlier[later]) }
 
     strip.add_rows(rows, Block { pixels: source_rows, row_size }, joined, finished, before, after)
   })
@@ -186,7 +178,7 @@ fn Strip.add_rows(
   proved require @is_at(before) and is_next_batch(before, after, batch.pixels)
   proved require rows == after.rows and batch.row_size == after.source_row_size
   proved require joined == after.joined and finished == after.finished
-  claim @is_at(after) by { unfold Strip.is_at }
+  claim @is_at(after)
   claim @left == old @left and @columns.row_size == old @columns.row_size
 
   proof {
@@ -208,8 +200,6 @@ fn Strip.add_rows(
     invariant before.source.size <= @region.top < source.size + block_rows
       and @region.top % block_rows == 0
     invariant start == (@region.top - before.source.size) * batch.row_size
-    invariant joined <= @region.rows_finished
-      and region.is_finished_count(rows, @region.top, @region.rows_finished)
     invariant model.picture(source, layout, @columns.kernels, rows[joined..@region.rows_finished])
       .is_prefix_of(@levels)
 
@@ -227,9 +217,6 @@ fn Strip.add_rows(
     proof {
       now_done = @region.rows_finished - joined
       model.pictures_join(source, layout, @columns.kernels, rows[joined..], done, now_done)
-      prove rows[joined..][..done] == rows[joined..joined + done]
-      prove rows[joined..][..now_done] == rows[joined..@region.rows_finished]
-      prove rows[joined..][done..now_done] == rows[joined + done..@region.rows_finished]
     }
 
     start += block_rows * batch.row_size
@@ -257,9 +244,7 @@ fn Strips.join(edit self) {
     strip_has_parts(strip, now, wanted, row_size)
   }
 
-  prove every strip in @strips { strip.is_at(Progress { ..now, joined: now.finished }) } by {
-    strip_is_joined(strip, now)
-  }
+  prove every strip in @strips { strip.is_at(Progress { ..now, joined: now.finished }) }
 
   proof model.pictures_join(@source, @layout, @columns, @rows, @rows_joined, @rows_finished)
 
@@ -287,12 +272,7 @@ fn join_rows(
 
   claim rows == wanted
 
-  parallel.each_index(count, y => {
-    invariant y * row_size <= rows.size and rows[..y * row_size] == wanted[..y * row_size]
-
-    join_row(strips, y, edit rows.chunk(y, row_size), wanted)
-    proof unfold grid.row_of
-  })
+  parallel.each_index(count, y => { join_row(strips, y, edit rows.chunk(y, row_size), wanted) })
 }
 
 inline fn join_row(strips: [Strip], y: Int, edit row: [u8], wanted: ProofOnly<List<u8>>) {
@@ -302,11 +282,7 @@ inline fn join_row(strips: [Strip], y: Int, edit row: [u8], wanted: ProofOnly<Li
     and every strip in strips { strip.has_part(wanted, row.size, y) }
   claim row == whole
 
-  proof unfold Strip.has_part
-  prove whole.size == row.size by {
-    prove strips[0].has_part(wanted, row.size, y)
-    unfold grid.row_of
-  }
+  prove whole.size == row.size by { unfold grid.row_of }
 
   for number, strip in strips {
     invariant every x in 0..(if number < strips.size { strips[number].left } else { row.size }) {
@@ -315,8 +291,6 @@ inline fn join_row(strips: [Strip], y: Int, edit row: [u8], wanted: ProofOnly<Li
 
     size = strip.columns.row_size
     part = strip.levels.chunk(y, size)
-    prove part == grid.row_of(strip.levels, size, y) by { unfold grid.row_of }
-    prove part == whole[strip.left..strip.left + size]
     row[strip.left..strip.left + size].copy_from(part)
   }
 }

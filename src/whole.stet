@@ -80,7 +80,6 @@ fn scale_run(source: Image, columns: Columns, rows: [Kernel], edit levels: [u8])
   var run = Region(columns, rows)
   proof region.source_grows(run, columns, rows, [], source.rows())
   while run.rows_finished < rows.size {
-    invariant run.has_read(columns, rows, source.rows()) and run.rows_finished <= rows.size
     invariant model.picture(source.rows(), layout, columns.kernels, rows[..run.rows_finished])
       .is_prefix_of(levels)
 

@@ -138,7 +138,6 @@ proof fn step_has_room<channels, pairs>(job: Job, sum: Int, y: Int, done: Int, m
 
   if more > 0 {
     step_has_room<channels, pairs>(job, sum, y, done, more - 1)
-    unfold lane_totals<channels, pairs>(job, sum, y, done + more)
     low_products_are_small<pairs>(
       ring_item(
         job.ring,
@@ -156,8 +155,6 @@ proof fn low_products_are_small<pairs>(lights: i32, weights: i32) {
   require -limit <= i16.wrap(weights) < limit, -limit <= weights >> 16 < limit
 
   claim -2 * 32_767 * limit <= products(lights, weights) <= 2 * 32_768 * limit
-
-  unfold products
 }
 
 proof fn carry_keeps_totals<pairs>(
@@ -181,12 +178,9 @@ proof fn carry_keeps_totals<pairs>(
   )
 
   unfold accumulates
+
+  // The low sum hasn't wrapped, so its top half is the true carry.
   prove low == now.low - (start.low.floor_div(65_536) + 1) * 65_536
-  prove low | -65_536 == Int(low).floor_mod(65_536) - 65_536
-  prove products(low, carry_factor)
-      == Int(low).floor_div(65_536) * (1 << (16 - low_bits(pairs))) by {
-    unfold products
-  }
 }
 
 proof fn last_step_is_exact<pairs>(low: i32, even: i32, odd: i32, start: Totals, now: Totals) {
@@ -196,10 +190,11 @@ proof fn last_step_is_exact<pairs>(low: i32, even: i32, odd: i32, start: Totals,
     == (now.value<pairs>() + kernel.one / 2).floor_div(kernel.one)
 
   unfold accumulates
-  bits = low_bits(pairs)
-  prove low == now.low - (start.low.floor_div(65_536) + 1) * 65_536
-  prove odd +% (low >> bits)
-    == i32.wrap(now.odd + now.low.floor_div(1 << bits) + (1 << (fraction_bits - bits - 1)))
+
+  // What the carries added to `odd` cancels what they took from `low`, which leaves the rounding.
+  prove odd +% (low >> low_bits(pairs)) == i32.wrap(
+    now.odd + now.low.floor_div(1 << low_bits(pairs)) + (1 << (fraction_bits - low_bits(pairs) - 1))
+  )
 }
 
 // The rest of this file says the same of all 16 lanes at once.
@@ -342,9 +337,7 @@ proof fn pairs_are_added<channels, pairs>(
     start = lane_totals<channels, pairs>(job, sum, y, done)
     now = lane_totals<channels, pairs>(job, sum, y, done + pair)
     prove lane_totals<channels, pairs>(job, sum, y, done + pair + 1)
-        == now.plus(lights[y], both, pair % 2 == 0) by {
-      unfold lane_totals<channels, pairs>(job, sum, y, done + pair + 1)
-    }
+      == now.plus(lights[y], both, pair % 2 == 0)
 
     pair_is_added<pairs>(
       low[y],
@@ -379,7 +372,6 @@ proof fn lanes_carry<channels, pairs>(
 
   unfold is_summed
   steps_left = (job.weights.size / 2 - done) / pairs
-  prove (job.weights.size / 2 - (done + pairs)) / pairs == steps_left - 1
   prove every y in 0..block_rows {
     now = lane_totals<channels, pairs>(job, sum, y, done + pairs)
     accumulates<pairs>(without_carry(low)[y], even[y], carried[y], now, now, steps_left - 1)

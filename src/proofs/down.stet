@@ -72,20 +72,10 @@ pub spec fn slot_of(row: Int, band_size: Int) -> Int {
   row.floor_mod(band_size)
 }
 
-proof fn slots_follow(row: Int, band_size: Int) {
-  require row >= 0, band_size > 0
-  claim slot_of(row + 1, band_size)
-    == if slot_of(row, band_size) + 1 == band_size { 0 } else { slot_of(row, band_size) + 1 }
-
-  slots_shift(row, 1, band_size)
-  unfold slot_of
-}
-
 pub proof fn slots_shift(row: Int, step: Int, band_size: Int) {
   require row >= 0, step >= 0, band_size > 0
   claim slot_of(slot_of(row, band_size) + step, band_size) == slot_of(row + step, band_size)
 
-  unfold slot_of
   place = row % band_size + step
   index_splits(row / band_size + place / band_size, place % band_size, band_size)
 }
@@ -95,14 +85,6 @@ proof fn near_rows_have_other_slots(row: Int, later: Int, band_size: Int) {
 
   about slot_of(row, band_size), slot_of(later, band_size)
   claim slot_of(row, band_size) != slot_of(later, band_size)
-
-  unfold slot_of
-  place = row % band_size + later - row
-  if place < band_size {
-    index_splits(row / band_size, place, band_size)
-  } else {
-    index_splits(row / band_size + 1, place - band_size, band_size)
-  }
 }
 
 // The source rows from `from` on, as they're added to one output row.
@@ -135,20 +117,11 @@ proof fn share_is_exact(
     has_share(before, after, lights, row.weights[end - row.first])
   claim lines.are_summed(after, row, end + 1)
 
-  unfold Lines.are_summed
   prove every at in 0..lines.lights.size {
     after[part_of(at)][lane_of(at)]
       == initial_sum + model.partial_sum(row, lines.lights[at], end + 1)
   } by {
     model.sum_is_bounded(row, lines.lights[at], 2 * light.middle, end + 1)
-    share = Int(lights[part_of(at)][2 * lane_of(at)]) * Int(row.weights[end - row.first])
-    prove share == model.weight_at(row, end) * (lines.lights[at][end] - light.middle) by {
-      unfold sample
-    }
-
-    prove model.partial_sum(row, lines.lights[at], end + 1)
-      == model.partial_sum(row, lines.lights[at], end) + share
-    prove after[part_of(at)][lane_of(at)] == before[part_of(at)][lane_of(at)] +% share
   }
 }
 
@@ -165,10 +138,7 @@ proof fn narrowing_is_exact(lines: Lines, sums: Sums, row: Kernel, lights: [u16;
   claim every at in 0..lines.lights.size {
     light.to_level(lights[at]) == model.nearest_level(model.filtered(row, lines.lights[at]))
   } by {
-    unfold Lines.are_summed
     model.sum_is_bounded(row, lines.lights[at], 2 * light.middle, row.end())
     model.sum_is_complete(row, lines.lights[at], row.end())
-    prove lights[at] == model.filtered(row, lines.lights[at]).clamp(0, light.white)
-    unfold model.nearest_level
   }
 }

@@ -26,7 +26,6 @@ pub proof fn sum_is_complete(kernel: Kernel, lights: [Int], end: Int) {
     sum_is_complete(kernel, lights, end - 1)
   } else {
     sum_of_first(kernel, lights, kernel.weights.size)
-    unfold filtered
   }
 }
 
@@ -89,19 +88,7 @@ proof fn first_overshoot(kernel: Kernel, lights: [Int], count: Int) {
       2 * (lights.get(kernel.first + count - 1) else 0) - light.white,
       light.white,
     )
-    prove magnitude(kernel.weights[..count])
-      == magnitude(kernel.weights[..count - 1]) + weight.abs()
   }
-}
-
-pub proof fn weight_is_bounded(kernel: Kernel, at: Int) {
-  require 0 <= at < kernel.weights.size
-  claim 2 * Int(kernel.weights[at]).abs() <= 3 * one
-
-  others = kernel.weights.without(at)
-  prove others.sum() == one - kernel.weights[at]
-  prove magnitude(others) == magnitude(kernel.weights) - Int(kernel.weights[at]).abs()
-  prove others.sum().abs() <= magnitude(others)
 }
 
 spec fn magnitude(weights: [i32]) -> Int {
@@ -115,33 +102,12 @@ proof fn first_are_bounded(kernel: Kernel, lights: [Int], reach: Int, count: Int
   claim partial_sum(kernel, lights, kernel.first + count).abs()
     <= magnitude(kernel.weights[..count]) * reach
 
-  if count > 0 {
-    first_are_bounded(kernel, lights, reach, count - 1)
-    product_is_bounded(
-      kernel.weights[count - 1],
-      (lights.get(kernel.first + count - 1) else 0) - light.middle,
-      reach,
-    )
-    prove magnitude(kernel.weights[..count])
-      == magnitude(kernel.weights[..count - 1]) + Int(kernel.weights[count - 1]).abs()
-  }
+  if count > 0 { first_are_bounded(kernel, lights, reach, count - 1) }
 }
 
 pub proof fn product_is_bounded(a: Int, b: Int, most: Int) {
   require b.abs() <= most
   claim (a * b).abs() <= a.abs() * most
-
-  mul_monotonic(b, most, a.abs())
-  mul_monotonic(-most, b, a.abs())
-}
-
-// A sum is the same for any lights that agree on the pixels that it has read.
-pub proof fn sum_reads_only_before(kernel: Kernel, lights: [Int], others: [Int], end: Int) {
-  require every x in 0..min(end, kernel.end()) { lights.get(x) == others.get(x) }
-  decreases end - kernel.first
-  claim partial_sum(kernel, lights, end) == partial_sum(kernel, others, end)
-
-  if end > kernel.first { sum_reads_only_before(kernel, lights, others, end - 1) }
 }
 
 // A flat line of light stays exactly as it was.

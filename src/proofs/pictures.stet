@@ -14,7 +14,6 @@ pub proof fn column_is_bounded(source: [List<u8>], layout: Layout, columns: [Ker
       columns[at / layout.channels],
       channel_lights(source[y], layout, at % layout.channels),
     )
-    unfold across
   }
 }
 
@@ -38,11 +37,9 @@ pub proof fn cells_make_picture(
 
   claim picture(source, layout, columns, rows).is_prefix_of(levels)
 
-  unfold picture(source, layout, columns, rows)
   if rows.size > 0 {
     y = rows.size - 1
     cells_make_picture(levels, source, layout, columns, rows[..y])
-    grid.cells_make_row(levels, row_size, y, output_row(source, layout, columns, rows[y]))
   }
 }
 
@@ -61,13 +58,7 @@ pub proof fn pictures_join(
     == picture(source, layout, columns, rows[..from])
       + picture(source, layout, columns, rows[from..to])
 
-  if from < to {
-    pictures_join(source, layout, columns, rows, from, to - 1)
-    prove rows[..to][..to - 1] == rows[..to - 1]
-      and rows[from..to][..to - from - 1] == rows[from..to - 1]
-    unfold picture(source, layout, columns, rows[..to])
-    unfold picture(source, layout, columns, rows[from..to])
-  }
+  if from < to { pictures_join(source, layout, columns, rows, from, to - 1) }
 }
 
 pub proof fn picture_has_row(
@@ -85,11 +76,8 @@ pub proof fn picture_has_row(
 
   claim grid.row_of(levels, row_size, y) == output_row(source, layout, columns, rows[y])
 
-  unfold picture(source, layout, columns, rows)
   if y < rows.size - 1 {
     picture_has_row(levels, source, layout, columns, rows[..rows.size - 1], y)
-  } else {
-    unfold grid.row_of
   }
 }
 
@@ -107,7 +95,7 @@ pub proof fn columns_are_apart(
 
   require 0 <= from <= to <= columns.size
 
-  claim 0 <= left <= right <= columns.size * layout.channels by { cases layout }
+  claim 0 <= left <= right <= columns.size * layout.channels
   claim output_row(source, layout, columns[from..to], down)
     == output_row(source, layout, columns, down)[left..right]
 
@@ -115,22 +103,8 @@ pub proof fn columns_are_apart(
     level(source, layout, columns[from..to], down, at)
       == level(source, layout, columns, down, left + at)
   } by {
-    prove (left + at) / layout.channels == from + at / layout.channels
-        and (left + at) % layout.channels == at % layout.channels
-        and at / layout.channels < to - from by {
-      cases layout
-    }
-
-    prove every y in 0..source.size {
-      across(source[y], layout, columns[from..to], at)
-        == across(source[y], layout, columns, left + at)
-    } by {
-      unfold across
-    }
-
     prove column_lights(source, layout, columns[from..to], at)
       == column_lights(source, layout, columns, left + at)
-    unfold level
   }
 }
 
@@ -145,8 +119,6 @@ pub proof fn later_rows_keep_picture(
   decreases rows.size
   claim picture(source, layout, columns, rows) == picture(longer, layout, columns, rows)
 
-  unfold picture(source, layout, columns, rows)
-  unfold picture(longer, layout, columns, rows)
   if rows.last() is some(down) {
     later_rows_keep_picture(source, longer, layout, columns, rows[..rows.size - 1])
     prove every at in 0..columns.size * layout.channels {
@@ -154,11 +126,7 @@ pub proof fn later_rows_keep_picture(
     } by {
       later_rows_keep_sum(source, longer, layout, columns, down, at, down.end())
       sum_is_complete(down, column_lights(source, layout, columns, at), down.end())
-      sum_is_complete(down, column_lights(longer, layout, columns, at), down.end())
-      unfold level
     }
-
-    prove output_row(source, layout, columns, down) == output_row(longer, layout, columns, down)
   }
 }
 
@@ -177,13 +145,6 @@ pub proof fn later_rows_keep_sum(
     min(end, down.end()) <= source.size
   claim partial_sum(down, column_lights(source, layout, columns, at), end)
     == partial_sum(down, column_lights(longer, layout, columns, at), end)
-
-  sum_reads_only_before(
-    down,
-    column_lights(source, layout, columns, at),
-    column_lights(longer, layout, columns, at),
-    end,
-  )
 }
 
 // A flat color comes out exactly the same.
@@ -203,7 +164,6 @@ pub proof fn flat_picture(
   decreases rows.size
   claim image.is_all(picture(source, layout, columns, rows), layout, color)
 
-  unfold picture(source, layout, columns, rows)
   if rows.last() is some(down) {
     flat_picture(source, layout, columns, rows[..rows.size - 1], color)
     prove every at in 0..columns.size * layout.channels {
@@ -211,22 +171,7 @@ pub proof fn flat_picture(
     } by {
       flat_level(source, layout, columns, down, color, at)
     }
-
-    flat_parts_join(
-      picture(source, layout, columns, rows[..rows.size - 1]),
-      output_row(source, layout, columns, down),
-      layout,
-      color,
-      (rows.size - 1) * columns.size,
-    )
   }
-}
-
-proof fn flat_parts_join(before: [u8], after: [u8], layout: Layout, color: [u8], pixels: Int) {
-  require image.is_all(before, layout, color),
-    image.is_all(after, layout, color),
-    before.size == pixels * layout.channels
-  claim image.is_all(before + after, layout, color) by { cases layout }
 }
 
 proof fn flat_level(
@@ -256,8 +201,6 @@ proof fn flat_level(
 
   flat_stays_flat(down, column_lights(source, layout, columns, at), light.from_level(shade))
   light.round_trip(shade)
-  unfold level
-  unfold nearest_level
 }
 
 // The pass across keeps a flat row's light exactly as it was.
@@ -274,13 +217,8 @@ pub proof fn flat_row_stays_flat(
 
   channel = at % layout.channels
   lights = channel_lights(row, layout, channel)
-  prove every x in 0..lights.size { lights[x] == light.from_level(color[channel]) } by {
-    cases layout
-  }
 
-  prove columns[at / layout.channels].end() <= lights.size by { cases layout }
   flat_stays_flat(columns[at / layout.channels], lights, light.from_level(color[channel]))
-  unfold across
 }
 
 // Each row of a flat picture is flat.
@@ -291,15 +229,5 @@ pub proof fn flat_rows(pixels: [u8], layout: Layout, width: Int, rows: [List<u8>
 
   claim every y, row in rows { row.size == size and image.is_all(row, layout, color) } by {
     mul_monotonic(y + 1, rows.size, size)
-    start = y * width
-    prove row == pixels[start * layout.channels..start * layout.channels + size] by {
-      unfold grid.row_of
-    }
-
-    prove every at in 0..size {
-      (start * layout.channels + at) % layout.channels == at % layout.channels
-    } by {
-      cases layout
-    }
   }
 }

@@ -20,13 +20,6 @@ spec fn has_room(rows: [Kernel], end: Int, most: Int) -> Bool {
   }
 }
 
-proof fn more_is_room(rows: [Kernel], end: Int, most: Int, more: Int) {
-  require rows.size > 0, kernel.in_order(rows), 0 < most <= more, has_room(rows, end, most)
-  claim has_room(rows, end, more)
-
-  unfold has_room_at
-}
-
 proof fn unfinished_rows_are_near(rows: [Kernel], top: Int, most: Int, first: Int, last: Int) {
   require kernel.in_order(rows), most > 0, 0 <= first <= last < rows.size
   require has_room(rows, rows[rows.size - 1].end(), most)
@@ -34,9 +27,6 @@ proof fn unfinished_rows_are_near(rows: [Kernel], top: Int, most: Int, first: In
   claim last - first < most
 
   prove has_room_at(rows, top, most)
-
-  unfold has_room_at
-  if last - first >= most { prove rows[first + most].first >= top }
 }
 
 spec fn tile_lines(columns: Columns, source: [List<u8>], number: Int) -> Lines {
@@ -80,8 +70,6 @@ proof fn tile_has_lines(
   } by {
     model.column_is_bounded(source, columns.layout(), columns.kernels, number * tile_size + at)
   }
-
-  unfold Columns.has_lights
 }
 
 // The band has one tile's sums of the source rows before `top`, for each row that's unfinished
@@ -126,7 +114,6 @@ proof fn shares_fit(region: Region, rows: [Kernel], shares: Shares, height: Int)
   claim shares.fit(region.band_rows, height)
 
   (first, bottom) = (region.rows_finished, region.top + block_rows)
-  prove every y, row in shares.kernels { row == rows[first + y] }
   prove every y, row in shares.kernels {
     if row.first < region.top { y < region.band_rows }
   } by {
@@ -144,8 +131,6 @@ proof fn shares_fit(region: Region, rows: [Kernel], shares: Shares, height: Int)
       first + shares.kernels.size - 1,
     )
   }
-
-  prove kernel.in_order(shares.kernels)
 }
 
 // A tile's own part of the band, as the pass down sees it, has the sums of the rows before `top`.
@@ -188,14 +173,6 @@ proof fn tile_is_in_slots(
     down.slots_shift(first, y, size)
     unfold grid.cell
   }
-
-  prove every y in first..first + shares.kernels.size {
-    shares.kernels[y - first] == rows[y]
-      and grid.cell(band, size, number, down.slot_of(y, size))
-        == slots[shares.slot(y - first, slots)]
-  }
-
-  unfold has_tile
 }
 
 proof fn other_tiles_are_kept(
@@ -213,9 +190,6 @@ proof fn other_tiles_are_kept(
     if other != number and has_tile(before, size, columns, rows, source, top, other) {
       has_tile(after, size, columns, rows, source, top, other)
     }
-  } by {
-    grid.write_stays_in_row(before, after, size, number, 0, size, columns.tile_count())
-    unfold has_tile
   }
 }
 
@@ -258,9 +232,6 @@ proof fn tile_has_levels(
   }
 
   claim has_levels(after, columns, rows, source, bottom, left + tile_size)
-
-  unfold has_levels
-  unfold model.level
 }
 
 proof fn rows_are_finished(
@@ -275,7 +246,6 @@ proof fn rows_are_finished(
   require 0 <= count <= rows.size, every y in 0..count { rows[y].end() <= bottom }
   claim model.picture(source, columns.layout(), columns.kernels, rows[..count]).is_prefix_of(levels)
 
-  unfold has_levels
   model.cells_make_picture(levels, source, columns.layout(), columns.kernels, rows[..count])
 }
 
@@ -302,12 +272,10 @@ pub proof fn source_grows(
   require region.top <= source.size or (rows.size > 0 and region.top == rows[0].first)
   claim region.has_read(columns, rows, longer)
 
-  unfold Region.has_read
   prove every number in 0..columns.tile_count() {
     has_tile(region.band, region.band_rows, columns, rows, longer, region.top, number)
   } by {
     if region.top <= source.size {
-      prove has_tile(region.band, region.band_rows, columns, rows, source, region.top, number)
       prove every y in 0..rows.size {
         if grid.cell(region.band, region.band_rows, number, down.slot_of(y, region.band_rows))
             is some(sums) {
@@ -316,11 +284,8 @@ pub proof fn source_grows(
         }
       } by {
         sums_are_kept(columns, source, longer, number, rows[y], region.top)
-        unfold Lines.are_summed
       }
     }
-
-    unfold has_tile
   }
 }
 
@@ -341,15 +306,5 @@ proof fn sums_are_kept(
 
   claim every at in 0..before.size {
     model.partial_sum(row, before[at], top) == model.partial_sum(row, after[at], top)
-  } by {
-    model.later_rows_keep_sum(
-      source,
-      longer,
-      columns.layout(),
-      columns.kernels,
-      row,
-      number * tile_size + at,
-      top,
-    )
   }
 }

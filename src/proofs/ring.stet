@@ -74,12 +74,6 @@ proof fn couple_is_laid_out(
   unfold Plan.lays_out
   size = 2 * plan.span()
   prove nth_chunk(weights + more, couples.size, size) == more by { unfold nth_chunk }
-  prove every x in 0..couples.size {
-    nth_chunk(weights + more, x, size) == nth_chunk(weights, x, size)
-  } by {
-    mul_monotonic(x + 1, couples.size, size)
-    unfold nth_chunk
-  }
 }
 
 // The window has the block's chunks before `next_chunk`, as many as there's room for.
@@ -107,14 +101,6 @@ spec fn Columns.is_ready<channels>(self, window: Window, block: Block, x: Int) -
 proof fn moves_around(start: Int, step: Int, size: Int) {
   require start >= 0, 0 <= step <= size, size > 0
   claim (start + step).floor_mod(size) == around(start.floor_mod(size) + step, size)
-
-  turns = start.floor_div(size)
-  place = start.floor_mod(size) + step
-  if place < size {
-    index_splits(turns, place, size)
-  } else {
-    index_splits(turns + 1, place - size, size)
-  }
 }
 
 proof fn couple_is_next(columns: Columns, x: Int) {
@@ -128,18 +114,6 @@ proof fn couple_is_next(columns: Columns, x: Int) {
   claim are_couple_weights(weights, left, right, columns.plan.split.pairs)
   claim x + 1 == columns.couples.size
     or columns.couples[x].chunk_end <= columns.couples[x + 1].chunk_end
-
-  unfold Plan.lays_out
-  if x + 1 < columns.couples.size {
-    next = kernel_of(columns.kernels, x + 1, 1)
-    prove columns.plan.is_couple(columns.couples[x + 1], kernel_of(columns.kernels, x + 1, 0), next)
-    prove right.first <= next.first
-    prove columns.plan.start_of(right) <= columns.plan.start_of(next) by {
-      cases columns.plan.layout
-    }
-
-    unfold Plan.is_couple
-  }
 }
 
 // The job's `side` finds a row's Pairs in the ring, from `start` on.
@@ -176,21 +150,10 @@ proof fn ring_has_couple<channels>(
   claim job.finds<channels>(block, 0, left.first / 2 * channels)
   claim job.finds<channels>(block, 1, right.first / 2 * channels)
 
-  unfold Plan.is_couple
   prove plan.span() >= 1
-  places_are_whole_pairs<channels>(plan, left.first / 2)
-  places_are_whole_pairs<channels>(plan, right.first / 2)
+
   ring_has_side<channels>(plan, window, block, job, 0, left.first / 2 * channels)
   ring_has_side<channels>(plan, window, block, job, 1, right.first / 2 * channels)
-}
-
-proof fn places_are_whole_pairs<channels>(plan: Plan, pair: Int) {
-  spec start = pair * channels - plan.first_chunk * chunk_size
-
-  claim start.floor_mod(plan.ring_size()) % channels == 0
-
-  chunks = start.floor_div(plan.ring_size()) * plan.ring_chunks
-  prove start.floor_mod(plan.ring_size()) == start - chunks * chunk_size
 }
 
 proof fn ring_has_side<channels>(
@@ -216,31 +179,6 @@ proof fn ring_has_side<channels>(
   unfold Window.holds
   unfold Job.finds
   moves_around(start - first, end - start, plan.ring_size())
-  prove window.next_place == around(job.couple.places[side] + end - start, plan.ring_size())
-  prove every at in 0..job.weights.size / 2 * channels {
-    block.has_pairs<channels>(
-      start + at,
-      job.ring[around(job.couple.places[side] + at, plan.ring_size())],
-    )
-  }
-}
-
-proof fn pairs_are_lights<channels>(
-  block: Block,
-  layout: Layout,
-  pair: Int,
-  channel: Int,
-  both: Pairs,
-  y: Int,
-) {
-  require layout.channels == channels, 0 <= channel < channels, pair >= 0, 0 <= y < block_rows
-  require block.has_pairs<channels>(pair * channels + channel, both)
-  claim are_lights(both[y], model.channel_lights(block.row(y), layout, channel), 2 * pair)
-
-  unfold Block.has_pairs
-  at = 2 * pair * channels + channel
-  prove decode.first_byte<channels>(pair * channels + channel) == at
-  prove both[y] == light.pair(block.level(y, at), block.level(y, at + channels))
 }
 
 // One of a couple's results has the model's light in every lane.
@@ -272,8 +210,6 @@ proof fn sum_is_filtered<channels, pairs>(
   if sample < columns.row_size {
     (side, channel) = (sum / channels, sum % channels)
     column = kernel_of(columns.kernels, x, side)
-    prove sample / channels == 2 * x + side and sample % channels == channel
-    prove column == columns.kernels[sample / channels]
     prove suits(column, pairs)
         and column.end() <= 2 * (column.first / 2 + job.weights.size / 2) by {
       unfold Plan.is_couple
@@ -314,18 +250,11 @@ proof fn lane_is_found<channels, pairs>(
   claim job.has_lane<channels, pairs>(sum, y, column, lights)
 
   prove every pair in 0..job.weights.size / 2 {
-    are_weights(job.weights[2 * pair + side], column, pair, pairs)
-  } by {
-    unfold are_couple_weights
-  }
-
-  prove every pair in 0..job.weights.size / 2 {
     both = ring_item(job.ring, job.couple.places[side] + pair * channels + sum % channels)[y]
     are_lights(both, lights, 2 * (column.first / 2 + pair))
   } by {
     at = pair * channels + sum % channels
     item = ring_item(job.ring, job.couple.places[side] + at)
     prove block.has_pairs<channels>(column.first / 2 * channels + at, item) by { unfold Job.finds }
-    pairs_are_lights<channels>(block, layout, column.first / 2 + pair, sum % channels, item, y)
   }
 }

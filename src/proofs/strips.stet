@@ -85,15 +85,5 @@ proof fn strip_has_parts(strip: Strip, now: Progress, wanted: [u8], row_size: In
       first,
       first + strip.columns.kernels.size,
     )
-    prove strip.left + strip.columns.row_size
-      == (first + strip.columns.kernels.size) * now.layout.channels
-    unfold Strip.has_part
   }
-}
-
-proof fn strip_is_joined(strip: Strip, now: Progress) {
-  require strip.is_at(now)
-  claim strip.is_at(Progress { ..now, joined: now.finished })
-
-  unfold Strip.is_at
 }

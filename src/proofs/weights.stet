@@ -43,12 +43,6 @@ spec fn suits(column: Kernel, pairs: Int) -> Bool {
 proof fn any_kernel_suits_16_bits(column: Kernel) {
   about suits(column, 1)
   claim suits(column, 1)
-
-  prove every at in 0..column.weights.size { high_part(column.weights[at], 1).abs() < 1 << 15 } by {
-    model.weight_is_bounded(column, at)
-  }
-
-  unfold suits
 }
 
 spec fn are_weights(both: PairWeights, column: Kernel, pair: Int, pairs: Int) -> Bool {
@@ -79,9 +73,6 @@ spec fn are_couple_weights(
 proof fn low_parts_are_small<pairs>(weights: [PairWeights], left: Kernel, right: Kernel) {
   require are_couple_weights(weights, left, right, pairs)
   claim has_small_low_parts<pairs>(weights)
-
-  unfold are_couple_weights
-  unfold are_weights
 }
 
 // The halves of `both` are the lights from `pixel` on. Past the row's end they can be anything.
@@ -129,10 +120,6 @@ proof fn pixel_is_summed<pairs>(
     model.product_is_bounded(low_part(weight, pairs), value, 32_768)
     prove model.partial_sum(column, lights, pixel + 1)
       == model.partial_sum(column, lights, pixel) + weight * value
-    prove before.plus_pixel<pairs>(weight, value, is_even).value<pairs>()
-      == before.value<pairs>() + weight * value
-  } else {
-    prove before.plus_pixel<pairs>(weight, value, is_even) == before
   }
 }
 
@@ -206,11 +193,6 @@ proof fn pair_is_summed<pairs>(
   between = before.plus_pixel<pairs>(model.weight_at(column, pixel), i16.wrap(both), is_even)
   pixel_is_summed<pairs>(before, column, lights, pixel, i16.wrap(both), is_even)
   pixel_is_summed<pairs>(between, column, lights, pixel + 1, both >> 16, is_even)
-  prove before.plus(both, weights, is_even)
-      == between.plus_pixel<pairs>(model.weight_at(column, pixel + 1), both >> 16, is_even) by {
-    unfold are_weights
-    unfold products
-  }
 }
 
 proof fn padding_adds_nothing(column: Kernel, pairs: Int, parity: Int, end: Int) {
@@ -246,5 +228,4 @@ proof fn lane_is_filtered<channels, pairs>(
   model.overshoot_is_bounded(column, lights)
   padding_adds_nothing(column, pairs, 0, end)
   padding_adds_nothing(column, pairs, 1, end)
-  unfold suits
 }
