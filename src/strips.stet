@@ -175,6 +175,7 @@ fn Strip.add_rows(
   spec source = after.source
   spec layout = after.layout
 
+  require batch.row_size > 0
   proved require @is_at(before) and is_next_batch(before, after, batch.pixels)
   proved require rows == after.rows and batch.row_size == after.source_row_size
   proved require joined == after.joined and finished == after.finished
@@ -196,6 +197,7 @@ fn Strip.add_rows(
   @levels.grow_to((finished - joined) * @columns.row_size, 0)
   var start: Size = 0
   while start < batch.pixels.size {
+    decreases batch.pixels.size - start
     invariant @region.has_read(@columns, rows, source)
     invariant before.source.size <= @region.top < source.size + block_rows
       and @region.top % block_rows == 0
