@@ -9,7 +9,7 @@
 2. Fine black and white lines shrink to the gray that gives off the same light, and not to a darker or a rippling one.
 3. Overshoot stops at black or white. It never wraps around.
 4. No sample is more than one level in 255 from what the same filter gives in floating point.
-5. A scan of a few tens of megapixels takes a few seconds at most, with only a band of intermediate rows in memory.
+5. A scan of a few tens of megapixels takes a few seconds at most, with only a band of intermediate rows in memory. Of all that a Scaler holds, only the weights and the result grow with the scan's height.
 6. Pixels that don't fit their stated size are refused. They're never padded, cut off or made into a wrong picture.
 7. The result is the same to the byte, whole or by rows, on any processor and any number of cores.
 

@@ -58,13 +58,15 @@ This times a collector's batch of 36 scans, 575 megapixels in all, each shrunk t
 
 A page of 8000 by 6000 in RGB takes 15 to 30 ms whole, or 25 to 40 ms by rows, since those have to be copied. demo/benchmark.stet times some odder shapes.
 
-Without AVX-512, a program should use `stet release`. A plain `stet build` doesn't let a package choose its code by processor, and takes 1.5 to 2 times as long there. `STET_CORES=1` keeps the work on one core. So does calling it in a server's request, as with any parallel loop.
+Without AVX-512, a program should use `stet release`. A plain `stet build` doesn't let a package choose its code by processor, and takes 1.5 to 2 times as long there. `STET_CORES=1` keeps the work on one core. So does calling it in a server's request, as with any parallel loop. A program's first release takes about half a minute, since it proves some of this package's claims again.
 
 Besides the weights and the result, which is allocated at the start, a Scaler holds:
 - A batch of source rows. That's 16 of them, or about 128 KB if they're short.
 - Their light, for about seven output pixels' width at a time, at 2 bytes a sample.
 - A band of unfinished output rows, at 8 bytes a sample. Shrinking needs at most six of those. Enlarging needs about six times the enlargement.
 - Finished rows that haven't yet been copied to the result. That's about 256 KB, plus what one batch finishes.
+
+The weights are all worked out at the start. Those of the pass down take about 24 bytes for each source row, and up to 100 more for each output row. Only they and the result grow with the height of the scan.
 
 A program that streams that page to 150 by 112 peaks at 3 MB, and to 1600 by 1200 at 10 MB. `scale` and `thumbnail` read their source in place, and hold the light and a band for each core.
 
@@ -79,27 +81,35 @@ Sixteen rows are filtered at once, with each in a lane of a vector.
 | down.stet | Adds them to the output rows, and converts those back |
 | region.stet | Runs those for one rectangle of the output, and keeps its band |
 | whole.stet, strips.stet | Give each core some rows of a whole picture's output, or some columns of a streamed one's |
+| model.stet | Says what all of that has to compute, a sample at a time. It's never built |
+| grid.stet, proofs/ | Hold the lemmas, and aren't built either |
 
-None of that changes an answer. tests/plain.tests has the same filter a sample at a time, and is the one to read first.
+Read model.stet first. `stet doc FILE --code` prints any of the others without its proofs.
 
 ## What's proved
-- Every set of weights sums to exactly one.
-- Looking up 64 levels by shuffles gives the same light as looking them up one at a time.
-- Converting back takes light at or below black's to 0, and light at or above white's to 255. That the passes hand it the right light is only tested.
-- Dimensions, an image's bytes and a Scaler's rows are accepted exactly when they fit. A refused row changes nothing, and `finish` succeeds only when every row has been added.
-- `scale` returns the dimensions that were asked for, and a thumbnail is no larger than its frame or its source.
+For every picture and every size:
+- **Each output sample is exactly what the plain filter in src/model.stet gives.** That's the weighted sum across, rounded, and then the weighted sum down, rounded, clamped and converted to a level. It holds for `scale`, `thumbnail` and a Scaler, however the work is shared, and for both ways of looking up light. So a Scaler gives the same bytes as `scale` (proved.stet).
+- **No sum loses anything to overflow,** in either pass, though their operators wrap.
+- **Overshoot never wraps around.** Light at or below black's comes out as 0, and light at or above white's as 255.
+- **A flat color comes out exactly the same,** right up to the edges. Every set of weights sums to exactly one, the pass across keeps a flat row's light as it was, and each level comes back from light as itself.
+- **A thumbnail keeps its shape.** A scan that fits the frame keeps its size. Otherwise one side fills the frame, and the other is in proportion to the nearest pixel, or is one pixel if that would be less. It's never larger than the frame or the scan. `scale` returns the dimensions that were asked for.
+- Dimensions, an image's bytes and a Scaler's rows are accepted exactly when they fit. A refused row changes nothing, and `finish` succeeds just when every row has been added.
+- What the ring and the band rely on: kernels never move backward, tiles come in order, every batch but the last is whole blocks, and a Region is given columns and rows that it's right for. Code that broke one of those wouldn't prove.
+- Filtering a block allocates no memory.
 
-These cover calls that return. That none panics is only tested.
+### Where the proofs stop
+- **The model takes its weights and its tables of light from the package.** Beyond what's listed above, that they're Lanczos-3's and sRGB's is only tested. So are the tolerance and the brightness, which depend on them.
+- **The proofs cover calls that return.** The loops that sum in the two passes are proved never to panic. That nothing else panics, and that every call ends, is only tested.
 
 ## What's checked at run time
-The magnitudes of each set of weights are checked to total at most two, as the set is made. The pass across also checks that the weights' parts fit before it chooses where to split them. Those are what rule out overflow, by the reasoning in src/across.stet and src/down.stet. Indexes and conversions that aren't proved safe are checked too.
+The magnitudes of each set of weights are checked to total at most two, as the set is made, and the proofs about overflow rest on that. A set that failed would be a panic, and not a wrong picture. Indexes and conversions that aren't proved safe are checked too.
 
 ## What's only tested
-- The weights and the pixels are exactly those of the plain integer filter in tests/plain.tests, whole or by rows, and however the work is shared.
-- The pass across gives exact sums without overflow, even on the rows that make them largest, and keeps a flat row of light exactly as it was.
-- A flat color comes out exactly the same from end to end. The tables are tested on all 256 levels.
-- Overshoot doesn't wrap in the pass down.
+- The weights are exactly those of the plain integer filter in tests/plain.tests. The pixels are compared with that filter's too, and the optimized code's with a checksum, with and without AVX-512.
 - The tolerance, against the floating-point filter in tests/reference.tests. The 4,000 to 1 above is worked out by hand.
+- The tables follow sRGB's curve, and more light never gives a lower level.
 - Hairlines of several pitches and slopes shrink to an even gray with the same light, and a stamp keeps its brightness.
-- A thumbnail keeps its source's shape.
-- The size of the band, and the speed.
+- A picture that's scaled to its own size comes out unchanged.
+- Shrinking needs at most six rows in the band.
+- A Scaler's memory as a whole doesn't grow with the scan's height, apart from the weights and the result. test/memory.sh compares the peaks of short and tall scans, on Linux.
+- The speed.
