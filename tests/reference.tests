@@ -41,9 +41,9 @@ pub fn level_of(light: F64) -> F64 {
   255.0 * if light <= 0.0031308 { 12.92 * light } else { 1.055 * light.pow(1.0 / 2.4) - 0.055 }
 }
 
-data Tap { pixel: Int, weight: F64 }
+pub data Tap { pixel: Int, weight: F64 }
 
-fn taps(source: Int, target: Int, position: Int) -> List<Tap> {
+pub fn taps(source: Int, target: Int, position: Int) -> List<Tap> {
   reduction = F64(source) / F64(target)
   widening = max(reduction, 1.0)
   center = (F64(position) + 0.5) * reduction
