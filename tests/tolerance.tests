@@ -3,8 +3,12 @@
 
 import lanczos { Dimensions }
 import ../src/kernel { Kernel, max_side, one }
+import ../src/light { from_level, to_level, white }
 import ./pictures { painted, white_if }
 import ./reference { level_of, light_of }
+
+// README.md's tolerance, where neither side shrinks by more than `reduction` to 1.
+fn stated_tolerance(_reduction: Int) -> F64 { 0.75 }
 
 // A source pixel's weight in the reference, and how much more than that the package gives it.
 data Weight { exact: F64, error: F64 }
@@ -20,6 +24,66 @@ fn compared(found: Kernel, source: Int, target: Int, position: Int) -> List<Weig
   List.filled_by(exact.size, at => {
     Weight { exact: exact[at], error: F64(found.weights[at]) / F64(one) - exact[at] }
   })
+}
+
+// The worst that any of an axis's kernels can do to lights from 0 to 1. `gain` is how far apart its
+// results can be, and `drift` is how far one of them can be from the reference's.
+data Axis { reduction: Int, gain: F64 = 0.0, drift: F64 = 0.0 }
+
+fn Axis.new(source: Int, target: Int) -> Axis {
+  var axis = Axis { reduction: source.ceil_div(target) }
+  for position, found in kernel.for_axis(source, target) {
+    weights = compared(found, source, target, position)
+    axis.gain = max(axis.gain, weights.sum(weight => weight.exact.abs() + weight.error.abs()))
+
+    // Both sets of weights sum to one, so the errors add up to as much in each direction.
+    axis.drift = max(axis.drift, weights.sum(weight => weight.error.abs()) / 2.0)
+  }
+
+  axis
+}
+
+// Returns a limit, in levels, on how far any sample of any picture can be from the reference. Each
+// 0.5 is a rounding: of the table, of each pass and to a level.
+fn error_limit(across: Axis, down: Axis) -> F64 {
+  after_across = across.gain * 0.5 + across.drift * F64(white) + 0.5
+  after_down = down.gain * after_across + down.drift * across.gain * F64(white) + 0.5
+
+  // No two levels are closer in light than 0 and 1.
+  after_down / (light_of(1) * F64(white)) + 0.5
+}
+
+fn expect_within_tolerance(across: Axis, down: Axis) {
+  expect error_limit(across, down) <= stated_tolerance(max(across.reduction, down.reduction))
+}
+
+test "every entry of the two tables is sRGB's, rounded" {
+  for level in 0..256 {
+    expect (F64(from_level(u8(level))) - light_of(u8(level)) * F64(white)).abs() <= 0.5
+  }
+
+  for amount in 0..=white {
+    expect (F64(to_level(amount)) - level_of(F64(amount) / F64(white))).abs() <= 0.5
+  }
+}
+
+type Length = Int where 1 <= it <= 4000
+
+test "no picture of ordinary sizes can miss the tolerance" (
+  widths: (Length, Length),
+  heights: (Length, Length),
+) {
+  expect_within_tolerance(Axis(widths.0, widths.1), Axis(heights.0, heights.1))
+}
+
+test "nor can one at a great reduction, across, down or both" {
+  set_time_limit(120s)
+
+  // The first has the greatest gain. Seven pixels are the fewest with a kernel that's not mirrored.
+  axes = [(6, 7), (7 * 4000, 7), (7 * 12_000, 7), (max_side, 5)].map(((from, to)) => Axis(from, to))
+  for across in axes {
+    for down in axes { expect_within_tolerance(across, down) }
+  }
 }
 
 data Row { levels: List<u8>, light: F64 }
@@ -64,5 +128,5 @@ test "a picture that's drawn against the longest side's rounding is within the t
 
   found = lanczos.scale(scan, target).row(3)[2]
   error = (F64(found) - level_of(added * too_bright.light - taken)).abs()
-  expect error <= 0.75
+  expect error <= stated_tolerance(max_side.ceil_div(5))
 }
