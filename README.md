@@ -41,7 +41,15 @@ fn main() {
 This engraves a stamp and saves it as scan.ppm, with its thumbnail.ppm. Beside them is careless.ppm, made by averaging levels, which is too dark and has ripples in its sky.
 
 ## Precision and edges
-**Every sample is within 0.75 of a level (of 255) of the same filter's unrounded result in floating point,** and so within 1 of its rounded result. Rounding to a byte accounts for 0.5. Keeping light in 16 bits adds at most 0.13, near black. The 30-bit weights add at most 0.12, for reductions of up to 4,000 to 1. Past that, the tolerance rests on tests alone.
+The tolerance is how far a sample can be from the same filter's unrounded result in floating point. It depends on the side that shrinks the most.
+
+| Reduction | Tolerance, in levels of 255 |
+|-|-|
+| **Up to 4,000 to 1,** or any enlargement | **0.75** |
+| Up to 12,000 to 1 | 1 |
+| Greater | 5.7 |
+
+Rounding to a byte accounts for 0.5. Keeping light in 16 bits adds at most 0.13, near black. The rest is from the weights, which are each off by up to 2^-30. That adds at most 0.03 for each 1,000 to 1, until a kernel covers the longest side. Those errors nearly cancel unless a picture is drawn to match them, so noise stays within 0.75 even there. The worst picture that's been found is just under 1.2 away, at 210,000 to 1.
 
 Overshoot is kept between the passes, and clamped once at the end. Past an edge, the picture continues as its mirror image about the last pixel's center. Where lines run off the scan, a trace of them can remain in the outer three pixels of the thumbnail.
 
@@ -106,8 +114,8 @@ The magnitudes of each set of weights are checked to total at most two, as the s
 
 ## What's only tested
 - The weights are exactly those of the plain integer filter in tests/plain.tests. The pixels are compared with that filter's too, and the optimized code's with a checksum, with and without AVX-512.
-- The tolerance, against the floating-point filter in tests/reference.tests. The 4,000 to 1 above is worked out by hand.
-- The tables follow sRGB's curve, and more light never gives a lower level.
+- The tolerance, against the floating-point filter in tests/reference.tests. For each size that it tries, tests/tolerance.tests works out a limit on the error of every picture. That the table above holds for all sizes is worked out by hand.
+- Every entry of the tables is sRGB's, rounded, and more light never gives a lower level.
 - Hairlines of several pitches and slopes shrink to an even gray with the same light, and a stamp keeps its brightness.
 - A picture that's scaled to its own size comes out unchanged.
 - Shrinking needs at most six rows in the band.

@@ -2,7 +2,8 @@ import lanczos { Dimensions, Image, Layout }
 import ./pictures { Noise, Small, noisy, painted, white_if }
 import ./reference
 
-// Half a level of this is the rounding to a byte. README.md accounts for the rest.
+// Half a level of this is the rounding to a byte. README.md accounts for the rest. It allows more
+// at a great reduction, but only a picture like the one in tolerance.tests needs that.
 const tolerance = 0.75
 
 fn expect_near_reference(source: Image, target: Dimensions) {

@@ -8,7 +8,11 @@ import ./pictures { painted, white_if }
 import ./reference { level_of, light_of }
 
 // README.md's tolerance, where neither side shrinks by more than `reduction` to 1.
-fn stated_tolerance(_reduction: Int) -> F64 { 0.75 }
+table stated_tolerance(reduction: Int) -> F64 {
+  1..=4000      => 0.75
+  4001..=12_000 => 1.0
+  else          => 5.7
+}
 
 // A source pixel's weight in the reference, and how much more than that the package gives it.
 data Weight { exact: F64, error: F64 }
@@ -34,6 +38,10 @@ fn Axis.new(source: Int, target: Int) -> Axis {
   var axis = Axis { reduction: source.ceil_div(target) }
   for position, found in kernel.for_axis(source, target) {
     weights = compared(found, source, target, position)
+
+    // README.md's figures rest on this. The thousandth is for the floats' own error.
+    expect weights.all(weight => weight.error.abs() * F64(one) < 1.001)
+
     axis.gain = max(axis.gain, weights.sum(weight => weight.exact.abs() + weight.error.abs()))
 
     // Both sets of weights sum to one, so the errors add up to as much in each direction.
@@ -110,7 +118,7 @@ fn worst_row(weights: [Weight], sign: F64, most_light: F64) -> Row {
   Row { levels, light }
 }
 
-test "a picture that's drawn against the longest side's rounding is within the tolerance" {
+test "a picture that's drawn against the longest side's rounding is within 1.2 levels" {
   set_time_limit(120s)
   (source, target) = (Dimensions(max_side, 6), Dimensions(5, 7))
   across = compared(kernel.for_axis(max_side, 5)[2], max_side, 5, 2)
@@ -128,5 +136,5 @@ test "a picture that's drawn against the longest side's rounding is within the t
 
   found = lanczos.scale(scan, target).row(3)[2]
   error = (F64(found) - level_of(added * too_bright.light - taken)).abs()
-  expect error <= stated_tolerance(max_side.ceil_div(5))
+  expect error < 1.2
 }
