@@ -101,7 +101,7 @@ For every picture and every size:
 - **Overshoot never wraps around.** Light at or below black's comes out as 0, and light at or above white's as 255.
 - **A flat color comes out exactly the same,** right up to the edges. Every set of weights sums to exactly one, the pass across keeps a flat row's light as it was, and each level comes back from light as itself.
 - **A thumbnail keeps its shape.** A scan that fits the frame keeps its size. Otherwise one side fills the frame, and the other is in proportion to the nearest pixel, or is one pixel if that would be less. It's never larger than the frame or the scan. `scale` returns the dimensions that were asked for.
-- Dimensions, an image's bytes and a Scaler's rows are accepted exactly when they fit. A refused row changes nothing, and `finish` succeeds just when every row has been added.
+- Dimensions, an image's bytes and a Scaler's rows are accepted exactly when they fit. A refused row changes nothing, and `finish` succeeds just when every row has been added. Each refusal has the right reason and the right numbers.
 - What the ring and the band rely on: kernels never move backward, tiles come in order, every batch but the last is whole blocks, and a Region is given columns and rows that it's right for. Code that broke one of those wouldn't prove.
 - Filtering a block allocates no memory.
 

@@ -35,6 +35,7 @@ WrongByteCount is Shown {
 pub fn Dimensions.new(width: Int, height: Int) -> Dimensions fails BadDimensions {
   claim succeeds == (1 <= width <= 1_048_576 and 1 <= height <= 1_048_576)
   claim if succeeds { result.width == width and result.height == height }
+  claim if fails BadDimensions(bad) { bad.width == width and bad.height == height }
 
   if not (1 <= width <= max_side and 1 <= height <= max_side) {
     fail BadDimensions { width, height }
@@ -79,6 +80,11 @@ pub fn Image.new(dimensions: Dimensions, layout: Layout, take pixels: List<u8>) 
   claim succeeds == (old pixels.size == dimensions.width * dimensions.height * layout.channels)
   claim if succeeds {
     result.dimensions == dimensions and result.layout == layout and result.pixels == old pixels
+  }
+
+  claim if fails WrongByteCount(wrong) {
+    wrong.expected == dimensions.width * dimensions.height * layout.channels
+      and wrong.found == old pixels.size
   }
 
   expected = dimensions.width * layout.channels * dimensions.height

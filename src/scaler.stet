@@ -76,6 +76,15 @@ pub fn Scaler.add_row(edit self, row: [u8]) fails WrongByteCount | WrongRowCount
   claim if succeeds { @rows_added == old @rows_added + 1 } else { identical(self, old self) }
   claim if succeeds { @added() == (old self).added() + [row] }
   claim @source == old @source and @target == old @target and @layout == old @layout
+  claim if fails WrongByteCount(wrong) {
+    wrong.expected == @source.width * @layout.channels
+      and wrong.found == row.size
+      and wrong.found != wrong.expected
+  }
+
+  claim if fails WrongRowCount(wrong) {
+    not has_room and wrong.expected == @source.height and wrong.found == @source.height + 1
+  }
 
   expected = @source.width * @layout.channels
   if row.size != expected { fail WrongByteCount { expected, found: row.size } }
@@ -108,6 +117,10 @@ pub fn Scaler.finish(take self) -> Image fails WrongRowCount {
     columns = kernel.for_axis(@source.width, @target.width)
     rows = kernel.for_axis(@source.height, @target.height)
     result.pixels == model.picture(@added(), @layout, columns, rows)
+  }
+
+  claim if fails WrongRowCount(wrong) {
+    wrong.expected == old @source.height and wrong.found == old @rows_added
   }
 
   if @rows_added != @source.height {
