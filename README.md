@@ -51,7 +51,9 @@ The tolerance is how far a sample can be from the same filter's unrounded result
 
 Rounding to a byte accounts for 0.5. Keeping light in 16 bits adds at most 0.13, near black. The rest is from the weights, which are each off by up to 2^-30. That adds at most 0.03 for each 1,000 to 1, until a kernel covers the longest side. Those errors nearly cancel unless a picture is drawn to match them, so noise stays within 0.75 even there. The worst picture that's been found is just under 1.2 away, at 210,000 to 1.
 
-Overshoot is kept between the passes, and clamped once at the end. Past an edge, the picture continues as its mirror image about the last pixel's center. Where lines run off the scan, a trace of them can remain in the outer three pixels of the thumbnail.
+Overshoot is kept between the passes, and clamped once at the end. Past an edge, the picture continues as its mirror image about the last pixel's center. So the scan's outermost pixels count about half as much as the others, and alternate black and white lines stay even right up to the edge.
+
+Other hairlines that reach an edge can leave a pale or dark border in the thumbnail's outer three pixels. For lines along the edge, 3 or 4 pixels apart, the outermost is up to about 12 levels off at 8 to 1, and 4 at 20 to 1. Coarser or slanting lines can leave more. A scan with a plain margin has no such border.
 
 ## Speed and memory
     stet build demo/batch.stet -o tmp/batch
@@ -116,7 +118,8 @@ The magnitudes of each set of weights are checked to total at most two, as the s
 - The weights are exactly those of the plain integer filter in tests/plain.tests. The pixels are compared with that filter's too, and the optimized code's with a checksum, with and without AVX-512.
 - The tolerance, against the floating-point filter in tests/reference.tests. For each size that it tries, tests/tolerance.tests works out a limit on the error of every picture. That the table above holds for all sizes is worked out by hand.
 - Every entry of the tables is sRGB's, rounded, and more light never gives a lower level.
-- Hairlines of several pitches and slopes shrink to an even gray with the same light, and a stamp keeps its brightness.
+- Hairlines of several pitches and slopes shrink to an even gray with the same light, away from the edges, and a stamp keeps its brightness.
+- The border that's left by lines along an edge.
 - A picture that's scaled to its own size comes out unchanged.
 - Shrinking needs at most six rows in the band.
 - A Scaler's memory as a whole doesn't grow with the scan's height, apart from the weights and the result. test/memory.sh compares the peaks of short and tall scans, on Linux.

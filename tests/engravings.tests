@@ -41,6 +41,26 @@ test "hairlines shrink to an even gray with the same light, whatever their pitch
     .all(found => (F64(found) - level).abs() < 1.5)
 }
 
+test "lines that run along an edge change its pixels by no more than README.md says" {
+  (reduction, limit) = each((8, 12.5), (20, 4.5))
+  (pitch, white_lines) = each((3, 1), (3, 2), (4, 1), (4, 2), (4, 3))
+  phase = each(0..4)
+  lines = painted(Dimensions(12 * reduction, 1), :gray, (x, _, _) => {
+    white_if((x + phase) % pitch < white_lines)
+  })
+
+  level = overall_level(lines)
+  for x, found in scale(lines, Dimensions(12, 1)).pixels {
+    allowed = match min(x, 11 - x) {
+      0 => limit
+      1 | 2 => 2.5
+      else => 0.75
+    }
+
+    expect (F64(found) - level).abs() <= allowed
+  }
+}
+
 test "a stamp keeps its brightness at every size" {
   scan = stamp(300)
   level = overall_level(scan)
