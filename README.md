@@ -68,6 +68,8 @@ This times a collector's batch of 36 scans, 575 megapixels in all, each shrunk t
 
 A page of 8000 by 6000 in RGB takes 15 to 30 ms whole, or 25 to 40 ms by rows, since those have to be copied. demo/benchmark.stet times some odder shapes.
 
+Every source row is filtered to the target's width, so a target that's much wider and shorter than its source takes far longer than either's size suggests. Scaling that page to 1,048,576 by 1 takes 5 to 12 s, and a taller source can take minutes. Scale the height first in that case. `thumbnail` never widens, so it isn't affected.
+
 Without AVX-512, a program should use `stet release`. A plain `stet build` doesn't let a package choose its code by processor, and takes 1.5 to 2 times as long there. `STET_CORES=1` keeps the work on one core. So does calling it in a server's request, as with any parallel loop. A program's first release takes about half a minute, since it proves some of this package's claims again.
 
 Besides the weights and the result, which is allocated at the start, a Scaler holds:
@@ -105,7 +107,7 @@ For every picture and every size:
 - **A thumbnail keeps its shape.** A scan that fits the frame keeps its size. Otherwise one side fills the frame, and the other is in proportion to the nearest pixel, or is one pixel if that would be less. It's never larger than the frame or the scan. `scale` returns the dimensions that were asked for.
 - Dimensions, an image's bytes and a Scaler's rows are accepted exactly when they fit. A refused row changes nothing, and `finish` succeeds just when every row has been added. Each refusal has the right reason and the right numbers.
 - What the ring and the band rely on: kernels never move backward, tiles come in order, every batch but the last is whole blocks, and a Region is given columns and rows that it's right for. Code that broke one of those wouldn't prove.
-- Filtering a block allocates no memory.
+- Filtering a block allocates no memory. The compiler checks that here, but not in a caller's build.
 
 ### Where the proofs stop
 - **The model takes its weights and its tables of light from the package.** Beyond what's listed above, that they're Lanczos-3's and sRGB's is only tested. So are the tolerance and the brightness, which depend on them.

@@ -42,7 +42,8 @@ pub fn thumbnail(source: Image, frame: Dimensions) -> Image {
   scale(source, source.dimensions.fit_within(frame))
 }
 
-// Scales a picture to exactly `target`, which may be larger or have another shape.
+// Scales a picture to exactly `target`, which may be larger or have another shape. Every source
+// row is filtered to the target's width, so making a tall picture very wide is slow.
 pub fn scale(source: Image, target: Dimensions) -> Image {
   spec columns = kernel.for_axis(source.dimensions.width, target.width)
   spec rows = kernel.for_axis(source.dimensions.height, target.height)
