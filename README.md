@@ -53,7 +53,7 @@ Rounding to a byte accounts for 0.5. Keeping light in 16 bits adds at most 0.13,
 
 Overshoot is kept between the passes, and clamped once at the end. Past an edge, the picture continues as its mirror image about the last pixel's center. So the scan's outermost pixels count about half as much as the others, and alternate black and white lines stay even right up to the edge.
 
-Other hairlines that reach an edge can leave a pale or dark border in the thumbnail's outer three pixels. For lines along the edge, 3 or 4 pixels apart, the outermost is up to about 12 levels off at 8 to 1, and 4 at 20 to 1. Coarser or slanting lines can leave more. A scan with a plain margin has no such border.
+Other hairlines that reach an edge can leave a pale or dark border in the thumbnail's outer three pixels. For lines along the edge, 3 or 4 pixels apart, the outermost is up to about 12 levels off at 8 to 1, and 4 at 20 to 1. Coarser or slanting lines can leave more. A plain margin as wide as those three pixels avoids it.
 
 ## Speed and memory
     stet build demo/batch.stet -o tmp/batch
