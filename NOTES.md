@@ -1,20 +1,21 @@
 # Notes
 
 ## Open questions
-- SPEC.md leaves the image type to the builder. It's 8-bit sRGB, in gray or RGB. Would the cataloguing program need 16-bit scans, other color profiles or transparency? For now it has to convert those first.
-- SPEC.md speaks of shrinking, but also of a flat color "at any size". So enlarging is allowed too, by the same filter.
-- SPEC.md asks for a small tolerance. Past a reduction of 12,000 to 1, a contrived picture can be more than a level off. Is that small enough? Limiting a side to 25,000 pixels would keep every result within 0.75, but refuse long scans that work now. Wider weights would too, with slower inner loops.
-- SPEC.md leaves the edges to the builder. A scan that's cropped into the engraving can get a pale or dark border, of 12 levels or more at 8 to 1. Is that acceptable? Ignoring what's past the edge, in place of mirroring it, would cut that 12 to 9, but give alternate lines a border of 3.5 where they have none.
-- SPEC.md asks for a few seconds at most, and for filtering across and then down. Those conflict when a tall picture is made much wider: 8000 by 6000 to 1,048,576 by 1 takes up to 12 s. Does that matter? Filtering down first would be quick there, but departs from that order, and rounds differently.
+None.
 
 ## Rules that must always hold
-1. A flat color comes out exactly the same at any size, right up to the edges, since every set of weights sums to exactly one.
+1. A flat color comes out exactly the same at any size, right up to the edges, since every set of weights sums to exactly one. In a cut, it does so wherever all that the filter reaches is that color.
 2. Fine black and white lines shrink to the gray that gives off the same light, and not to a darker or a rippling one. The outer three pixels may differ, as README.md says.
 3. Overshoot stops at black or white. It never wraps around.
-4. No sample is farther from what the same filter gives in floating point than README.md's tolerance. That's 0.75 of a level in 255, for reductions of up to 4,000 to 1.
+4. No sample is farther from what the same filter gives in floating point than README.md's tolerance. That's 0.75 of a level in 255, for reductions of up to 4,000 to 1. A cut goes by its area's reduction.
 5. A scan of a few tens of megapixels takes a few seconds at most to shrink, with only a band of intermediate rows in memory. Of all that a Scaler holds, only the weights and the result grow with the scan's height.
 6. Pixels that don't fit their stated size are refused. They're never padded, cut off or made into a wrong picture.
-7. The result is the same to the byte, whole or by rows, on any processor and any number of cores.
+7. The result is the same to the byte, whole or by rows, on any processor and any number of cores. A cut's bytes depend only on the scan and that cut, and never on the other cuts.
+8. Cuts in place leave no seam. Where two have the same ratios across and down, and their output pixels line up on the scan, the pixels that they share are the same to the byte. Scaling the whole scan counts as such a cut.
+9. Nothing outside its area ever shows in a cut that's alone. Its bytes are those from copying the area out and scaling that.
+10. A turn only rearranges the scaled picture's pixels. A cut's size describes the picture after its turn.
+11. An area that's empty or partly outside the scan is never trimmed. The first such cut refuses the whole list, before any row is taken.
+12. Cutting by rows holds neither the page nor a whole area, only bands of rows. A cut that the rows haven't reached, or have passed, holds little more than its weights and its result. Filtering a cut takes time by its own size, not the page's.
 
 ## Other rules
 - The side of a thumbnail that doesn't fill its frame is rounded to the nearest pixel, and is never less than one, however thin the scan is.
