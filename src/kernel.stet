@@ -34,29 +34,58 @@ pub spec fn in_order(kernels: [Kernel]) -> Bool {
   }
 }
 
+// The `length` pixels from `start` on an axis of `size`, which are to be scaled to `target` pixels.
+pub data Span { size: Side, start: Size, length: Side, target: Side } where start + length <= size
+
 // Returns a kernel for each of `target` pixels.
 pub fn for_axis(source: Side, target: Side) -> List<Kernel> {
   claim result.size == target and in_order(result)
   claim result[0].first == 0 and every each_kernel in result { each_kernel.end() <= source }
 
-  // A short axis takes less time than waking the other cores would.
-  if max(source, target) < 256 {
-    return List.filled_by(target, position => for_pixel(source, target, position))
+  in_place(Span { size: source, start: 0, length: source, target })
+}
+
+// Returns kernels that mirror at the span's own ends, and so read nothing outside it.
+pub fn alone(span: Span) -> List<Kernel> {
+  claim result.size == span.target and in_order(result)
+  claim every each_kernel in result {
+    span.start <= each_kernel.first and each_kernel.end() <= span.start + span.length
   }
 
-  parallel.filled_by(target, position => for_pixel(source, target, position))
+  var kernels = for_axis(span.length, span.target)
+  for edit each_kernel in kernels { each_kernel.first += span.start }
+  kernels
+}
+
+// Returns kernels that read past the span's ends, and mirror only at those of the axis.
+pub fn in_place(span: Span) -> List<Kernel> {
+  claim result.size == span.target and in_order(result)
+  claim every each_kernel in result { each_kernel.end() <= span.size }
+
+  // A short span takes less time than waking the other cores would.
+  if max(span.length, span.target) < 256 {
+    return List.filled_by(span.target, position => for_pixel(span, position))
+  }
+
+  parallel.filled_by(span.target, position => for_pixel(span, position))
+}
+
+fn for_pixel(span: Span, position: Int) -> Kernel {
+  require 0 <= position < span.target
+
+  center = 2 * span.start * span.target + (2 * position + 1) * span.length
+  centered_at(center, span.length, span.target, span.size)
 }
 
 const piece_size = 1024
 
-fn for_pixel(source: Side, target: Side, position: Int) -> Kernel {
-  require 0 <= position < target
-  claim result.first == first_of(source, target, position)
-  claim result.end() == end_of(source, target, position)
+// Returns a kernel for scaling by `source` to `target`, on an axis of `size` pixels. A source pixel
+// is 2 * target units long and an output pixel 2 * source, which puts every pixel's center on a
+// whole number. Source pixel i has its center at (2 * i + 1) * target.
+fn centered_at(center: Int, source: Side, target: Side, size: Side) -> Kernel {
+  claim result.first == first_of(center, source, target, size)
+  claim result.end() == end_of(center, source, target, size)
 
-  // The axis is 2 * source * target units long, which puts every pixel's center on a whole number.
-  // Source pixel i has its center at (2 * i + 1) * target.
-  center = (2 * position + 1) * source
   curve_unit = 2 * max(source, target)
   low = (center - lobes * curve_unit - target).floor_div(2 * target) + 1
   high = (center + lobes * curve_unit - target).ceil_div(2 * target)
@@ -64,8 +93,8 @@ fn for_pixel(source: Side, target: Side, position: Int) -> Kernel {
   // An enlarged pixel can lie outside the edge pixel's center. Its mirror image then reaches
   // farther in than it does, to as many as `lobes` pixels from the edge.
   mirror_reach = if target > source { lobes } else { 0 }
-  first = max(min(low, source - 1 - mirror_reach), 0)
-  end = min(max(high, mirror_reach + 1), source)
+  first = max(min(low, size - 1 - mirror_reach), 0)
+  end = min(max(high, mirror_reach + 1), size)
 
   start = (2 * low + 1) * target - center
   var shares = List<F64>()
@@ -78,7 +107,7 @@ fn for_pixel(source: Side, target: Side, position: Int) -> Kernel {
     for done in 0..high - low by piece_size {
       count = min(piece_size, high - low - done)
       for at, share in curve_values(start + 2 * target * done, 2 * target, curve_unit, count) {
-        shares[mirrored(low + done + at, source) - first] += share
+        shares[mirrored(low + done + at, size) - first] += share
       }
     }
   }
@@ -87,30 +116,28 @@ fn for_pixel(source: Side, target: Side, position: Int) -> Kernel {
   Kernel { first, weights: to_weights(shares) }
 }
 
-// Where `for_pixel` starts and ends a kernel. These are only for the proof of the kernels' order.
-spec fn first_of(source: Side, target: Side, position: Int) -> Int {
+// Where `centered_at` starts and ends a kernel. These are only for the proof of the kernels' order.
+spec fn first_of(center: Int, source: Side, target: Side, size: Side) -> Int {
   opaque
-  low = ((2 * position + 1) * source - 6 * max(source, target) - target).floor_div(2 * target) + 1
-  max(min(low, source - 1 - if target > source { lobes } else { 0 }), 0)
+  low = (center - 6 * max(source, target) - target).floor_div(2 * target) + 1
+  max(min(low, size - 1 - if target > source { lobes } else { 0 }), 0)
 }
 
-spec fn end_of(source: Side, target: Side, position: Int) -> Int {
+spec fn end_of(center: Int, source: Side, target: Side, size: Side) -> Int {
   opaque
 
-  claim result <= source
+  claim result <= size
 
-  high = ((2 * position + 1) * source + 6 * max(source, target) - target).ceil_div(2 * target)
-  min(max(high, 1 + if target > source { lobes } else { 0 }), source)
+  high = (center + 6 * max(source, target) - target).ceil_div(2 * target)
+  min(max(high, 1 + if target > source { lobes } else { 0 }), size)
 }
 
-proof fn kernels_move_forward(source: Side, target: Side, i: Int, j: Int) {
-  require 0 <= i <= j
+proof fn kernels_move_forward(earlier: Int, later: Int, source: Side, target: Side, size: Side) {
+  require earlier <= later
 
-  about first_of(source, target, i), first_of(source, target, j)
-  claim first_of(source, target, i) <= first_of(source, target, j)
-  claim end_of(source, target, i) <= end_of(source, target, j)
-
-  mul_monotonic(i, j, source)
+  about first_of(earlier, source, target, size), first_of(later, source, target, size)
+  claim first_of(earlier, source, target, size) <= first_of(later, source, target, size)
+  claim end_of(earlier, source, target, size) <= end_of(later, source, target, size)
 }
 
 // Returns the curve at `count` distances, which go up by `step` from `start`, all over `unit`.

@@ -24,6 +24,33 @@ test "so do those of longer axes" (source: ShortSide, target: ShortSide) {
   expect_sound_axis(source, target)
 }
 
+test "in place, the kernels of every span of a short axis keep within their limit" {
+  for size in 1..=10 {
+    for start in 0..size {
+      for length in 1..=size - start {
+        for target in 1..=16 {
+          for kernel in in_place(Span { size, start, length, target }) {
+            expect kernel.weights.sum(weight => Int(weight).abs()) < one * 156 / 100
+          }
+        }
+      }
+    }
+  }
+}
+
+test "a span reads just itself alone, and more in place" {
+  span = Span { size: 120, start: 40, length: 40, target: 5 }
+  expect alone(span)[0].first == 40 and alone(span)[4].end() == 80
+  expect in_place(span)[0].first == 20 and in_place(span)[4].end() == 100
+}
+
+test "a span at the far end of the longest axis has the whole axis's kernels" {
+  size = max_side / 7000 * 7000
+  whole = for_axis(size, size / 7000 * 3)
+  expect in_place(Span { size, start: size - 14_000, length: 14_000, target: 6 })
+    == whole.last_items(6)
+}
+
 test "at the same size, a pixel takes all of its light from itself" {
   for position, kernel in for_axis(9, 9) {
     for at, weight in kernel.weights {

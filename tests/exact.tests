@@ -2,7 +2,7 @@
 
 import lanczos { Dimensions, Image, Layout, Scaler }
 import ../demo/engravings { stamp }
-import ../src/kernel
+import ../src/kernel { Kernel, Span }
 import ./pictures { Noise, Small, noisy }
 import ./plain
 
@@ -41,13 +41,15 @@ test "so does a long, thin picture, either way up" {
 
 type Length = Int where 1 <= it <= 3000
 
-fn expect_plain_weights(source: Int, target: Int) {
-  found = kernel.for_axis(source, target).map(each_kernel => plain.Kernel {
+fn as_plain(kernels: [Kernel]) -> List<plain.Kernel> {
+  kernels.map(each_kernel => plain.Kernel {
     first: each_kernel.first,
     weights: each_kernel.weights.map(weight => Int(weight)),
   })
+}
 
-  expect found == plain.kernels(source, target)
+fn expect_plain_weights(source: Int, target: Int) {
+  expect as_plain(kernel.for_axis(source, target)) == plain.kernels(source, target)
 }
 
 test "the weights are the plain filter's, to the last bit" (source: Length, target: Length) {
@@ -62,4 +64,10 @@ test "and so are those of every short axis" {
 
 test "and of kernels that reach thousands of pixels past the edges" {
   expect_plain_weights(5000, each(1, 2, 7))
+}
+
+test "and of a span in place" (before: u8, length: Length, after: u8, target: Length) {
+  span = Span { size: before + length + after, start: before, length, target }
+  expect as_plain(kernel.in_place(span))
+    == plain.kernels_in_place(span.size, before, length, target)
 }

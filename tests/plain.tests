@@ -39,23 +39,28 @@ pub fn Kernel.apply(self, light_at: fn(Int) -> Int) -> Int {
 }
 
 pub fn kernels(source: Int, target: Int) -> List<Kernel> {
-  List.filled_by(target, position => kernel_at(source, target, position))
+  kernels_in_place(source, 0, source, target)
 }
 
-fn kernel_at(source: Int, target: Int, position: Int) -> Kernel {
-  center = (2 * position + 1) * source
+// The kernels for `source` pixels from `start`, on an axis of `size`.
+pub fn kernels_in_place(size: Int, start: Int, source: Int, target: Int) -> List<Kernel> {
+  List.filled_by(target, position => kernel_at(size, start, source, target, position))
+}
+
+fn kernel_at(size: Int, start: Int, source: Int, target: Int, position: Int) -> Kernel {
+  center = 2 * start * target + (2 * position + 1) * source
   curve_unit = 2 * max(source, target)
   low = (center - 3 * curve_unit - target).floor_div(2 * target) + 1
   high = (center + 3 * curve_unit - target).ceil_div(2 * target)
 
   mirror_reach = if target > source { 3 } else { 0 }
-  first = max(min(low, source - 1 - mirror_reach), 0)
-  end = min(max(high, mirror_reach + 1), source)
+  first = max(min(low, size - 1 - mirror_reach), 0)
+  end = min(max(high, mirror_reach + 1), size)
 
   var shares = List.filled(end - first, 0.0)
   for pixel in low..high {
     distance = F64((2 * pixel + 1) * target - center) / F64(curve_unit)
-    shares[mirrored(pixel, source) - first] += curve(distance)
+    shares[mirrored(pixel, size) - first] += curve(distance)
   }
 
   var total = 0.0
