@@ -8,10 +8,13 @@
 
 pub module
 
+import parallel
+import ./src/cut
 import ./src/image
 import ./src/kernel
 import ./src/model
 import ./src/scaler
+import ./src/turn
 import ./src/whole
 
 pub type Side = kernel.Side
@@ -21,6 +24,13 @@ pub type Layout = image.Layout
 pub type Image = image.Image
 pub type Scaler = scaler.Scaler
 
+pub type Cut = cut.Cut
+pub type Area = cut.Area
+pub type CutSize = cut.CutSize
+pub type Turn = turn.Turn
+pub type Edges = cut.Edges
+
+pub type BadArea = cut.BadArea
 pub type BadDimensions = image.BadDimensions
 pub type WrongByteCount = image.WrongByteCount
 pub type WrongRowCount = scaler.WrongRowCount
@@ -56,6 +66,18 @@ pub fn scale(source: Image, target: Dimensions) -> Image {
     model.flat_picture(source.rows(), source.layout, columns, rows, color)
   }
 
-  pixels = whole.scale(source, target)
+  pixels = whole.filter(
+    source,
+    kernel.for_axis(source.dimensions.width, target.width),
+    kernel.for_axis(source.dimensions.height, target.height),
+  )
   Image(target, source.layout, pixels) catch _ { panic("the pixels were made for the target") }
+}
+
+// Returns a picture for each cut, in the list's order. It fails if any cut's area is empty or isn't
+// all inside the scan.
+pub fn cut_up(scan: Image, cuts: [Cut]) -> List<Image> fails BadArea {
+  parallel.map(cut.jobs(cuts, scan.dimensions), job => {
+    job.finish(scan.layout, whole.filter(scan, job.columns(), job.rows()))
+  })
 }

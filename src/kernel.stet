@@ -34,6 +34,16 @@ pub spec fn in_order(kernels: [Kernel]) -> Bool {
   }
 }
 
+// The passes can use these kernels on an axis of `size` pixels.
+pub spec fn are_for(kernels: [Kernel], size: Int) -> Bool {
+  kernels.size > 0
+    and in_order(kernels)
+    and every each_kernel in kernels { each_kernel.end() <= size }
+}
+
+// Returns the number of source pixels that the kernels read between them.
+pub fn reach(kernels: [Kernel]) -> Int { kernels[kernels.size - 1].end() - kernels[0].first }
+
 // The `length` pixels from `start` on an axis of `size`, which are to be scaled to `target` pixels.
 pub data Span { size: Side, start: Size, length: Side, target: Side } where start + length <= size
 

@@ -18,7 +18,9 @@ fn expect_same_as_whole(source: Image, target: Dimensions, count: Int, blocks: I
     strips.add_rows(batch, bottom)
   }
 
-  expect strips.finish() == whole.scale(source, target)
+  columns = kernel.for_axis(source.dimensions.width, target.width)
+  rows = kernel.for_axis(source.dimensions.height, target.height)
+  expect strips.finish() == whole.filter(source, columns, rows)
 }
 
 test "the pixels are the same however many strips and batches there are" (

@@ -4,48 +4,41 @@
 import parallel
 import ./across { Columns }
 import ./decode { Block, block_rows }
-import ./image { Dimensions, Image }
+import ./image { Image, Layout }
 import ./kernel { Kernel }
 import ./model
 import ./region { Region }
 
-// Returns the pixels of the scaled picture.
-pub fn scale(source: Image, target: Dimensions) -> List<u8> {
-  claim result == model.picture(
-    source.rows(),
-    source.layout,
-    kernel.for_axis(source.dimensions.width, target.width),
-    kernel.for_axis(source.dimensions.height, target.height),
-  )
+// Returns the pixels that these kernels make of the picture.
+pub fn filter(source: Image, columns: [Kernel], rows: [Kernel]) -> List<u8> {
+  proved require kernel.are_for(columns, source.dimensions.width)
+  proved require kernel.are_for(rows, source.dimensions.height)
+  claim result == model.picture(source.rows(), source.layout, columns, rows)
 
-  scale_in_runs(source, target, run_count(source, target))
+  scale_in_runs(source, columns, rows, run_count(columns, rows, source.layout))
 }
 
 // Two neighboring runs both filter the source rows between them, which is the work of about six
 // output rows. So there are only more than four runs when that's a small part of each.
-fn run_count(source: Image, target: Dimensions) -> Int {
-  samples = source.pixels.size + target.width * target.height * source.layout.channels
-  if samples < 1 << 18 { return 1 }  // Waking the other cores would take longer.
+fn run_count(columns: [Kernel], rows: [Kernel], layout: Layout) -> Int {
+  pixels = kernel.reach(columns) * kernel.reach(rows) + columns.size * rows.size
+  if pixels * layout.channels < 1 << 18 { return 1 }  // Waking the other cores would take longer.
 
-  if target.height < 1024 { min(target.height.ceil_div(8), 4) } else { target.height / 512 * 4 }
+  if rows.size < 1024 { min(rows.size.ceil_div(8), 4) } else { rows.size / 512 * 4 }
 }
 
-fn scale_in_runs(source: Image, target: Dimensions, runs: Int) -> List<u8> {
-  require 1 <= runs <= target.height
-  claim result == model.picture(
-    source.rows(),
-    source.layout,
-    kernel.for_axis(source.dimensions.width, target.width),
-    kernel.for_axis(source.dimensions.height, target.height),
-  )
+fn scale_in_runs(source: Image, kernels: [Kernel], rows: [Kernel], runs: Int) -> List<u8> {
+  require 1 <= runs <= rows.size
+  proved require kernel.are_for(kernels, source.dimensions.width)
+  proved require kernel.are_for(rows, source.dimensions.height)
+  claim result == model.picture(source.rows(), source.layout, kernels, rows)
 
-  columns = Columns(kernel.for_axis(source.dimensions.width, target.width), source.layout)
-  rows = kernel.for_axis(source.dimensions.height, target.height)
+  columns = Columns(kernels, source.layout)
   prove columns.reads_within(source.dimensions.width * source.layout.channels)
 
-  var pixels = List.filled(columns.row_size * target.height, u8(0))
-  tops = List.filled_by(runs + 1, run => run * target.height / runs)
-  prove tops[0] == 0 and tops[runs] == target.height
+  var pixels = List.filled(columns.row_size * rows.size, u8(0))
+  tops = List.filled_by(runs + 1, run => run * rows.size / runs)
+  prove tops[0] == 0 and tops[runs] == rows.size
 
   // allow(slow-guard): There's only one bound to check for each run.
   parallel.parts(edit pixels, tops.map(top => top * columns.row_size), (run, edit levels) => {

@@ -1,5 +1,5 @@
 import random
-import ./image { Layout }
+import ./image { Dimensions }
 import ./kernel { Side }
 
 type ShortSide = Int where 1 <= it <= 100
@@ -14,14 +14,13 @@ test "the pixels are the same however many runs there are" (
   var rng = random.new(seed)
   pixels = List.filled_by(7 * from * layout.channels, _ => u8(rng.below(256)))
   source = Image(Dimensions(7, from), layout, pixels)
-  target = Dimensions(3, to)
-  expect scale_in_runs(source, target, min(runs, to)) == scale_in_runs(source, target, 1)
+  (columns, rows) = (kernel.for_axis(7, 3), kernel.for_axis(from, to))
+  expect scale_in_runs(source, columns, rows, min(runs, to))
+    == scale_in_runs(source, columns, rows, 1)
 }
 
 fn runs_for(source_side: Side, target_height: Side) -> Int {
-  dimensions = Dimensions { width: source_side, height: source_side }
-  source = Image(dimensions, :gray, List.filled(source_side * source_side, u8(0)))
-  run_count(source, Dimensions { width: 1, height: target_height })
+  run_count(kernel.for_axis(source_side, 1), kernel.for_axis(source_side, target_height), :gray)
 }
 
 test runs_for {

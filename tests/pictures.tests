@@ -1,6 +1,6 @@
 // Small pictures for the tests to scale.
 
-import lanczos { Dimensions, Image, Layout }
+import lanczos { Area, Dimensions, Image, Layout }
 import random
 
 pub type ShortSide = Int where 1 <= it <= 48
@@ -22,6 +22,29 @@ pub fn painted(dimensions: Dimensions, layout: Layout, level: fn(Int, Int, Int) 
 
 pub fn flat(dimensions: Dimensions, layout: Layout, color: [u8]) -> Image {
   painted(dimensions, layout, (_, _, channel) => color[channel])
+}
+
+pub fn copied(picture: Image, area: Area) -> Image {
+  painted(
+    Dimensions { width: area.width, height: area.height },
+    picture.layout,
+    (x, y, channel) => {
+      picture.row(area.top + y)[(area.left + x) * picture.layout.channels + channel]
+    },
+  )
+}
+
+// Turns a picture clockwise, a quarter at a time. Its left column, read upward, becomes the top
+// row.
+pub fn turned(picture: Image, quarters: Int) -> Image {
+  if quarters == 0 { return picture }
+
+  Dimensions { width, height } = picture.dimensions
+  once = painted(Dimensions { width: height, height: width }, picture.layout, (x, y, channel) => {
+    picture.row(height - 1 - x)[y * picture.layout.channels + channel]
+  })
+
+  turned(once, quarters - 1)
 }
 
 pub fn white_if(is_white: Bool) -> u8 {

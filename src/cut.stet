@@ -1,0 +1,89 @@
+// Says what to cut from a scan, and checks that it's there.
+
+import ./image { Dimensions, Image, Layout }
+import ./kernel { Kernel, Span }
+import ./turn { Turn }
+
+// A rectangle of whole pixels, counted from 0 at the scan's top left.
+pub data Area { left: Int, top: Int, width: Int, height: Int }
+
+pub fn Area.new(left: Int, top: Int, width: Int, height: Int) -> Area {
+  Area { left, top, width, height }
+}
+
+// The size of the finished picture, after its turn. Exact dimensions may enlarge or stretch the
+// area, and a frame is fitted as a thumbnail's is.
+pub type CutSize = exactly(Dimensions) | frame(Dimensions)
+
+// Alone, an area is scaled as if it had been copied out. In place, the filter reads the scan's
+// pixels around it too.
+pub type Edges = alone | in_place
+
+pub data Cut { area: Area, size: CutSize, turn: Turn = :unturned, edges: Edges = :alone }
+
+// The cut at `place` in the list has an area that's empty, or isn't all inside the scan.
+pub data BadArea { place: Int, area: Area, scan: Dimensions }
+
+BadArea is Shown {
+  fn text(self) -> Text {
+    "cut {@place} has to have an area of at least one pixel, all inside the {@scan.width} by "
+      + "{@scan.height} scan, not {@area.width} by {@area.height} at ({@area.left}, {@area.top})"
+  }
+}
+
+// A cut that's been checked against its scan. The spans' targets are the sides before the turn.
+pub data Job { across: Span, down: Span, turn: Turn, edges: Edges }
+
+// Returns a job for each cut, or refuses them all.
+pub fn jobs(cuts: [Cut], scan: Dimensions) -> List<Job> fails BadArea {
+  if cuts.find_where(each_cut => not each_cut.area.fits(scan)) is some(place) {
+    fail BadArea { place, area: cuts[place].area, scan }
+  }
+
+  cuts.map(each_cut => Job(each_cut, scan))
+}
+
+// This subtracts, since a sum of the caller's numbers could overflow.
+fn Area.fits(self, scan: Dimensions) -> Bool {
+  @width >= 1
+    and @height >= 1
+    and 0 <= @left <= scan.width - @width
+    and 0 <= @top <= scan.height - @height
+}
+
+fn Job.new(wanted: Cut, scan: Dimensions) -> Job {
+  require wanted.area.fits(scan)
+
+  Area { left, top, width, height } = wanted.area
+  finished = match wanted.size {
+    :exactly(dimensions) => dimensions
+    :frame(frame) => wanted.turn.sides(Dimensions { width, height }).fit_within(frame)
+  }
+
+  target = wanted.turn.sides(finished)
+  Job {
+    across: Span { size: scan.width, start: left, length: width, target: target.width },
+    down: Span { size: scan.height, start: top, length: height, target: target.height },
+    turn: wanted.turn,
+    edges: wanted.edges,
+  }
+}
+
+pub fn Job.columns(self) -> List<Kernel> { @edges.kernels(@across) }
+pub fn Job.rows(self) -> List<Kernel> { @edges.kernels(@down) }
+
+fn Edges.kernels(self, span: Span) -> List<Kernel> {
+  match self {
+    :alone => kernel.alone(span)
+    :in_place => kernel.in_place(span)
+  }
+}
+
+// Returns the dimensions that the area is scaled to, before it's turned.
+pub fn Job.target(self) -> Dimensions { Dimensions { width: @across.target, height: @down.target } }
+
+// Makes the finished picture from the scaled pixels.
+pub fn Job.finish(self, layout: Layout, take pixels: List<u8>) -> Image {
+  scaled = Image(@target(), layout, pixels) catch _ { panic("the pixels were made for the target") }
+  @turn.apply(scaled)
+}
