@@ -2,9 +2,10 @@
 // it arranges its work. They share only the tables of light, and mustn't share more, or one slip
 // would change both.
 
-import lanczos { Dimensions, Image }
+import lanczos { Area, Cut, Dimensions, Image }
 import math { pi }
 import ../src/light
+import ./pictures { copied, turned }
 
 const one = 1 << 30
 
@@ -12,8 +13,29 @@ pub data Kernel { first: Int, weights: List<Int> }
 
 // Returns the scaled picture's levels.
 pub fn scale(source: Image, target: Dimensions) -> List<u8> {
+  scale_in_place(source, Area(0, 0, source.dimensions.width, source.dimensions.height), target)
+}
+
+pub fn cut(scan: Image, wanted: Cut) -> Image {
+  quarters = Int(wanted.turn)
+  stamp = copied(scan, wanted.area)
+  finished = match wanted.size {
+    :exactly(dimensions) => dimensions
+    :frame(frame) => turned(stamp, quarters).dimensions.fit_within(frame)
+  }
+
+  target = if quarters % 2 == 0 { finished } else { Dimensions(finished.height, finished.width) }
+  levels = match wanted.edges {
+    :alone => scale(stamp, target)
+    :in_place => scale_in_place(scan, wanted.area, target)
+  }
+
+  turned(Image(target, scan.layout, levels), quarters)
+}
+
+fn scale_in_place(source: Image, area: Area, target: Dimensions) -> List<u8> {
   channels = source.layout.channels
-  columns = kernels(source.dimensions.width, target.width)
+  columns = kernels_in_place(source.dimensions.width, area.left, area.width, target.width)
   filtered = List.filled_by(source.dimensions.height, y => {
     row = source.row(y)
     List.filled_by(target.width * channels, at => {
@@ -22,7 +44,7 @@ pub fn scale(source: Image, target: Dimensions) -> List<u8> {
   })
 
   var levels = List<u8>()
-  for kernel in kernels(source.dimensions.height, target.height) {
+  for kernel in kernels_in_place(source.dimensions.height, area.top, area.height, target.height) {
     for at in 0..target.width * channels {
       levels.push(light.to_level(kernel.apply(y => filtered[y][at])))
     }

@@ -1,24 +1,30 @@
 // The same filter in floating point, written to be obvious. It shares no code with the package, and
 // mustn't, or one slip would change both.
 
-import lanczos { Dimensions, Image }
+import lanczos { Area, Dimensions, Image }
 import math { pi }
 
 // Returns the scaled picture's levels, from 0 to 255 and not rounded.
 pub fn scale(source: Image, target: Dimensions) -> List<F64> {
+  scale_in_place(source, Area(0, 0, source.dimensions.width, source.dimensions.height), target)
+}
+
+pub fn scale_in_place(source: Image, area: Area, target: Dimensions) -> List<F64> {
+  Dimensions { width, height } = source.dimensions
   channels = source.layout.channels
   lights = source.pixels.map(level => light_of(level))
-  columns = List.filled_by(target.width, x => taps(source.dimensions.width, target.width, x))
+  columns =
+    List.filled_by(target.width, x => taps_in_place(width, area.left, area.width, target.width, x))
 
   var levels = List<F64>()
   for y in 0..target.height {
-    rows = taps(source.dimensions.height, target.height, y)
+    rows = taps_in_place(height, area.top, area.height, target.height, y)
     for column in columns {
       for channel in 0..channels {
         var light = 0.0
         for down in rows {
           for across in column {
-            pixel = down.pixel * source.dimensions.width + across.pixel
+            pixel = down.pixel * width + across.pixel
             light += down.weight * across.weight * lights[pixel * channels + channel]
           }
         }
@@ -44,6 +50,11 @@ pub fn level_of(light: F64) -> F64 {
 pub data Tap { pixel: Int, weight: F64 }
 
 pub fn taps(source: Int, target: Int, position: Int) -> List<Tap> {
+  taps_in_place(source, 0, source, target, position)
+}
+
+// The taps for `source` pixels from `start`, on an axis of `size`.
+fn taps_in_place(size: Int, start: Int, source: Int, target: Int, position: Int) -> List<Tap> {
   reduction = F64(source) / F64(target)
   widening = max(reduction, 1.0)
   center = (F64(position) + 0.5) * reduction
@@ -56,7 +67,7 @@ pub fn taps(source: Int, target: Int, position: Int) -> List<Tap> {
     distance = (F64(pixel) + 0.5 - center) / widening
     if distance.abs() < 3.0 {
       weight = sinc(distance) * sinc(distance / 3.0)
-      weights.get_or_insert(reflected(pixel, source), 0.0) += weight
+      weights.get_or_insert(reflected(start + pixel, size), 0.0) += weight
       total += weight
     }
   }
