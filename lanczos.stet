@@ -10,6 +10,7 @@ pub module
 
 import parallel
 import ./src/cut
+import ./src/feed
 import ./src/image
 import ./src/kernel
 import ./src/model
@@ -33,7 +34,7 @@ pub type Edges = cut.Edges
 pub type BadArea = cut.BadArea
 pub type BadDimensions = image.BadDimensions
 pub type WrongByteCount = image.WrongByteCount
-pub type WrongRowCount = scaler.WrongRowCount
+pub type WrongRowCount = feed.WrongRowCount
 
 // Shrinks a picture to fit in `frame`, and keeps its shape. One that fits already is left as it is.
 pub fn thumbnail(source: Image, frame: Dimensions) -> Image {

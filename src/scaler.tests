@@ -55,5 +55,5 @@ test "shrinking never holds more than six unfinished rows" {
 test "a batch is one block of long rows, or a little over 128 KB of short ones" {
   (width, rows) = each((8000, 16), (2400, 32), (100, 448))
   scaler = Scaler(Dimensions(width, 3000), Dimensions(1, 1), :rgb)
-  expect scaler.batch.size == rows * width * 3
+  expect scaler.feed.batch.size == rows * width * 3
 }
