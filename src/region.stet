@@ -37,8 +37,7 @@ spec fn Region.is_for(self, rows: [Kernel]) -> Bool {
   rows.size > 0
     and kernel.in_order(rows)
     and @band_rows > 0
-    and has_room(rows, rows[rows.size - 1].end(), @band_rows)
-    and (@top - rows[0].first) % block_rows == 0
+    and has_room(rows, @top % block_rows, rows[rows.size - 1].end(), @band_rows)
     and is_finished_count(rows, @top, @rows_finished)
 }
 
@@ -47,15 +46,16 @@ pub spec fn is_finished_count(rows: [Kernel], top: Int, count: Int) -> Bool {
   0 <= count <= rows.size and every y, row in rows { (y < count) == (row.end() <= top) }
 }
 
-pub fn Region.new(columns: Columns, rows: [Kernel]) -> Region {
+// `top` is the first source row of the first block.
+pub fn Region.new(columns: Columns, rows: [Kernel], top: Size) -> Region {
   require rows.size > 0
-  proved require kernel.in_order(rows)
-  claim result.top == rows[0].first and result.rows_finished == 0
+  proved require kernel.in_order(rows) and top <= rows[0].first
+  claim result.top == top and result.rows_finished == 0
   claim result.has_read(columns, rows, [])
 
-  band_rows = most_unfinished(rows)
+  band_rows = most_unfinished(rows, top)
   Region {
-    top: rows[0].first,
+    top,
     band_rows,
     band: List.filled(band_rows * columns.tile_count(), [[0; 8]; 6]),
     window: columns.new_window(),
@@ -63,13 +63,14 @@ pub fn Region.new(columns: Columns, rows: [Kernel]) -> Region {
 }
 
 // Returns the most rows that are unfinished between two blocks, or 1 if there are never any.
-fn most_unfinished(rows: [Kernel]) -> Size {
-  proved require rows.size > 0 and kernel.in_order(rows)
-  claim result > 0 and has_room(rows, rows[rows.size - 1].end(), result)
+fn most_unfinished(rows: [Kernel], start: Size) -> Size {
+  proved require rows.size > 0 and kernel.in_order(rows) and start <= rows[0].first
+  claim result > 0 and has_room(rows, start % block_rows, rows[rows.size - 1].end(), result)
 
-  var most = 1, started = 0, finished = 0, top = rows[0].first
+  var most = 1, started = 0, finished = 0, top = start
   while top < rows[rows.size - 1].end() {
-    invariant most > 0 and (top - rows[0].first) % block_rows == 0 and has_room(rows, top, most)
+    invariant most > 0 and top % block_rows == start % block_rows
+    invariant has_room(rows, start % block_rows, top, most)
     invariant every y in 0..finished { rows[y].end() <= top }
 
     while started < rows.size and rows[started].first < top { started += 1 }

@@ -25,10 +25,12 @@ pub fn Scaler.new(source: Dimensions, target: Dimensions, layout: Layout) -> Sca
 
   batch_rows = feed.batch_rows_for(source, target, layout)
   strip_count = if batch_rows >= source.height + block_rows { 1 } else { strips.count_for(target) }
+  columns = kernel.for_axis(source.width, target.width)
+  rows = kernel.for_axis(source.height, target.height)
   Scaler {
     feed: Feed(source, layout, batch_rows),
     target,
-    strips: Strips(source, target, layout, strip_count),
+    strips: Strips(columns, rows, source.width, layout, strip_count, proof_only([])),
   }
 }
 
@@ -44,7 +46,7 @@ pub fn Scaler.add_row(edit self, row: [u8]) fails WrongByteCount | WrongRowCount
 
   @feed.add_row(row)
   if @feed.has_batch() {
-    @strips.add_rows(@feed.waiting(), @feed.rows_added)
+    @strips.add_rows(@feed.waiting(), @feed.top, @feed.rows_added)
     @feed.next_batch()
   }
 }

@@ -8,7 +8,7 @@ import ./across { Columns }
 import ./decode { Block, block_rows }
 import ./grid
 import ./image { Dimensions, Layout }
-import ./kernel { Kernel }
+import ./kernel { Kernel, Side }
 import ./model
 import ./region { Region }
 
@@ -58,36 +58,45 @@ pub fn count_for(target: Dimensions) -> Int {
   if target.width < 1024 { min(target.width.ceil_div(16), 4) } else { 8 }
 }
 
-pub fn Strips.new(source: Dimensions, target: Dimensions, layout: Layout, count: Int) -> Strips {
-  require 1 <= count <= target.width
-  claim result.source.size == 0 and result.layout == layout
-  claim result.source_row_size == source.width * layout.channels
-  claim result.columns == kernel.for_axis(source.width, target.width)
-  claim result.rows == kernel.for_axis(source.height, target.height)
+// The strips can start at any batch that's not past the first row that they read. `source` has the
+// rows above that batch.
+pub fn Strips.new(
+  columns: [Kernel],
+  take rows: List<Kernel>,
+  source_width: Side,
+  layout: Layout,
+  count: Int,
+  source: ProofOnly<List<List<u8>>>,
+) -> Strips {
+  require 1 <= count <= columns.size, rows.size > 0
+  proved require kernel.are_for(columns, source_width)
+  proved require kernel.in_order(rows) and source.size <= rows[0].first
+  claim result.source == source and result.layout == layout
+  claim result.source_row_size == source_width * layout.channels
+  claim result.columns == columns and result.rows == old rows
 
-  columns = kernel.for_axis(source.width, target.width)
-  rows = kernel.for_axis(source.height, target.height)
-  source_row_size = source.width * layout.channels
-  start: ProofOnly<Progress> = proof_only(
-    Progress { source: [], source_row_size, layout, columns, rows, joined: 0, finished: 0 }
-  )
+  source_row_size = source_width * layout.channels
+  start: ProofOnly<Progress> =
+    proof_only(Progress { source, source_row_size, layout, columns, rows, joined: 0, finished: 0 })
   prove every column in columns { column.end() * layout.channels <= source_row_size }
-  lefts = List.filled_by(count + 1, number => number * target.width / count)
-  prove lefts[0] == 0 and lefts[count] == target.width
+  lefts = List.filled_by(count + 1, number => number * columns.size / count)
+  prove lefts[0] == 0 and lefts[count] == columns.size
   strips = parallel.filled_by(count, number => {
     Strip(columns, lefts[number], lefts[number + 1], rows, layout, start)
   })
 
-  target_row_size = target.width * layout.channels
+  target_row_size = columns.size * layout.channels
   prove cover(strips, target_row_size)
+  pixels = List.filled(target_row_size * rows.size, u8(0))
   Strips {
+    source,
     layout: proof_only(layout),
     columns: proof_only(columns),
     source_row_size,
     target_row_size,
     rows,
     strips,
-    pixels: List.filled(target_row_size * target.height, u8(0)),
+    pixels,
   }
 }
 
@@ -101,14 +110,14 @@ fn Strip.new(
   start: ProofOnly<Progress>,
 ) -> Strip {
   require 0 <= left < right <= all_columns.size, rows.size > 0
-  proved require kernel.in_order(all_columns) and kernel.in_order(rows) and rows[0].first == 0
+  proved require kernel.in_order(all_columns) and kernel.in_order(rows)
+  proved require start.source.size <= rows[0].first
   proved require every column in all_columns {
     column.end() * layout.channels <= start.source_row_size
   }
 
   proved require identical(start, Progress {
     ..start,
-    source: [],
     layout,
     columns: all_columns,
     rows,
@@ -122,14 +131,15 @@ fn Strip.new(
   claim result.left + result.columns.row_size == right * layout.channels
 
   columns = Columns(all_columns[left..right], layout)
-  region = Region(columns, rows)
+  region = Region(columns, rows, rows[0].first / block_rows * block_rows)
   Strip { left: left * layout.channels, columns, region }
 }
 
-// Takes the source's next rows, which end before row `bottom`.
-pub fn Strips.add_rows(edit self, source_rows: [u8], bottom: Size) {
-  spec count = bottom - old @source.size
+// Takes the source's next rows, from `top` up to `bottom`.
+pub fn Strips.add_rows(edit self, source_rows: [u8], top: Size, bottom: Size) {
+  spec count = bottom - top
 
+  proved require top == @source.size
   proved require count >= 0 and source_rows.size == count * @source_row_size
 
   // They have to be whole blocks, unless they're the last.
@@ -147,6 +157,7 @@ pub fn Strips.add_rows(edit self, source_rows: [u8], bottom: Size) {
     Progress { ..before, source: @source + grid.rows_of(source_rows, row_size, count), finished }
   )
   proof model.later_rows_keep_picture(@source, after.source, @layout, @columns, rows[..joined])
+  batch = Block { pixels: source_rows, row_size }
   spec earlier = @strips
   @strips.parallel_each((number, edit strip) => {
     invariant every done in 0..number {
@@ -155,18 +166,20 @@ pub fn Strips.add_rows(edit self, source_rows: [u8], bottom: Size) {
         and @strips[done].columns.row_size == earlier[done].columns.row_size
     }
 
-    strip.add_rows(rows, Block { pixels: source_rows, row_size }, joined, finished, before, after)
+    strip.add_rows(rows, batch, top, joined, finished, before, after)
   })
 
   (@source, @rows_finished) = (proof_only(after.source), finished)
   if (finished - joined) * @target_row_size >= join_bytes or finished == @rows.size { @join() }
 }
 
-// `batch` is the first block of the new rows, and has the rest of them too.
+// `batch` is the block at `top`, and has the rest of the new rows too. Blocks above the strip's
+// first kernel or below its last are skipped.
 fn Strip.add_rows(
   edit self,
   rows: [Kernel],
   batch: Block,
+  top: Size,
   joined: Size,
   finished: Size,
   before: ProofOnly<Progress>,
@@ -178,7 +191,7 @@ fn Strip.add_rows(
   require batch.row_size > 0
   proved require @is_at(before) and is_next_batch(before, after, batch.pixels)
   proved require rows == after.rows and batch.row_size == after.source_row_size
-  proved require joined == after.joined and finished == after.finished
+  proved require top == before.source.size and joined == after.joined and finished == after.finished
   claim @is_at(after)
   claim @left == old @left and @columns.row_size == old @columns.row_size
 
@@ -195,12 +208,12 @@ fn Strip.add_rows(
   }
 
   @levels.grow_to((finished - joined) * @columns.row_size, 0)
-  var start: Size = 0
-  while start < batch.pixels.size {
+  var start = (@region.top - top) * batch.row_size
+  while start < batch.pixels.size and @region.rows_finished < rows.size {
     decreases batch.pixels.size - start
     invariant @region.has_read(@columns, rows, source)
-    invariant before.source.size <= @region.top < source.size + block_rows
-      and @region.top % block_rows == 0
+    invariant top <= @region.top and @region.top % block_rows == 0
+    invariant @region.top < source.size + block_rows or @region.top <= rows[0].first
     invariant start == (@region.top - before.source.size) * batch.row_size
     invariant model.picture(source, layout, @columns.kernels, rows[joined..@region.rows_finished])
       .is_prefix_of(@levels)
@@ -224,7 +237,7 @@ fn Strip.add_rows(
     start += block_rows * batch.row_size
   }
 
-  prove @region.top >= source.size
+  prove @region.top >= source.size or @region.rows_finished == rows.size
   prove region.is_finished_count(rows, @region.top, finished)
   prove @region.rows_finished == finished
 }
@@ -300,9 +313,12 @@ inline fn join_row(strips: [Strip], y: Int, edit row: [u8], wanted: ProofOnly<Li
 // Returns the most unfinished rows that a strip holds.
 pub fn Strips.band_rows(self) -> Size { @strips[0].region.band_rows }
 
-// Returns the output's pixels, once every source row has been added.
+// Every source row that the kernels read has been added.
+pub fn Strips.is_finished(self) -> Bool { @rows_joined == @rows.size }
+
+// Returns the output's pixels.
 pub fn Strips.finish(take self) -> List<u8> {
-  require @rows_joined == @rows.size
+  require @is_finished()
   claim result == model.picture(@source, @layout, @columns, @rows)
 
   take @pixels

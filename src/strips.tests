@@ -1,5 +1,6 @@
 import random
 import ./image { Image }
+import ./kernel { Span }
 import ./whole
 
 type ShortSide = Int where 1 <= it <= 70
@@ -12,15 +13,31 @@ fn noise(dimensions: Dimensions, layout: Layout, seed: u32) -> Image {
 }
 
 fn expect_same_as_whole(source: Image, target: Dimensions, count: Int, blocks: Int) {
-  var strips = Strips(source.dimensions, target, source.layout, count), bottom = 0
-  for batch in source.pixels.chunks(blocks * block_rows * strips.source_row_size) {
-    bottom += batch.size / strips.source_row_size
-    strips.add_rows(batch, bottom)
-  }
-
   columns = kernel.for_axis(source.dimensions.width, target.width)
   rows = kernel.for_axis(source.dimensions.height, target.height)
-  expect strips.finish() == whole.filter(source, columns, rows)
+  expect in_batches(source, columns, rows, count, blocks) == whole.filter(source, columns, rows)
+}
+
+// Gives the strips just the batches that their kernels read.
+fn in_batches(
+  source: Image,
+  columns: [Kernel],
+  rows: [Kernel],
+  count: Int,
+  blocks: Int,
+) -> List<u8> {
+  batch_rows = blocks * block_rows
+  var top = rows[0].first / batch_rows * batch_rows
+  above: ProofOnly<List<List<u8>>> = proof_only(source.rows()[..top])
+  var strips = Strips(columns, rows, source.dimensions.width, source.layout, count, above)
+  size = strips.source_row_size
+  while top < rows[rows.size - 1].end() {
+    bottom = min(top + batch_rows, source.dimensions.height)
+    strips.add_rows(source.pixels[top * size..bottom * size], top, bottom)
+    top = bottom
+  }
+
+  strips.finish()
 }
 
 test "the pixels are the same however many strips and batches there are" (
@@ -37,4 +54,17 @@ test "the pixels are the same however many strips and batches there are" (
 
 test "and when the output is joined in several goes" {
   expect_same_as_whole(noise(Dimensions(90, 70), :rgb, 1), Dimensions(1030, 260), 8, 1)
+}
+
+test "and when the kernels start and end partway down" (
+  start: u8,
+  length: ShortSide,
+  target: ShortSide,
+  blocks: Few,
+  seed: u32,
+) {
+  source = noise(Dimensions(9, 325), :gray, seed)
+  span = Span { size: 325, start, length, target }
+  (columns, rows) = (kernel.for_axis(9, 4), each(kernel.alone(span), kernel.in_place(span)))
+  expect in_batches(source, columns, rows, 2, blocks) == whole.filter(source, columns, rows)
 }

@@ -70,7 +70,7 @@ fn scale_run(source: Image, columns: Columns, rows: [Kernel], edit levels: [u8])
   claim model.picture(source.rows(), layout, columns.kernels, rows).is_prefix_of(levels)
 
   row_size = source.dimensions.width * source.layout.channels
-  var run = Region(columns, rows)
+  var run = Region(columns, rows, rows[0].first)
   proof region.source_grows(run, columns, rows, [], source.rows())
   while run.rows_finished < rows.size {
     invariant model.picture(source.rows(), layout, columns.kernels, rows[..run.rows_finished])

@@ -11,19 +11,20 @@ spec fn has_room_at(rows: [Kernel], top: Int, most: Int) -> Bool {
   }
 }
 
-// The same wherever two blocks meet, before `end`.
-spec fn has_room(rows: [Kernel], end: Int, most: Int) -> Bool {
+// The same wherever two blocks meet, before `end`. They meet `offset` rows past each multiple
+// of 16.
+spec fn has_room(rows: [Kernel], offset: Int, end: Int, most: Int) -> Bool {
   require rows.size > 0
 
   every top in rows[0].first..end {
-    if (top - rows[0].first) % block_rows == 0 { has_room_at(rows, top, most) }
+    if top % block_rows == offset { has_room_at(rows, top, most) }
   }
 }
 
 proof fn unfinished_rows_are_near(rows: [Kernel], top: Int, most: Int, first: Int, last: Int) {
   require kernel.in_order(rows), most > 0, 0 <= first <= last < rows.size
-  require has_room(rows, rows[rows.size - 1].end(), most)
-  require (top - rows[0].first) % block_rows == 0, rows[last].first < top < rows[first].end()
+  require has_room(rows, top % block_rows, rows[rows.size - 1].end(), most)
+  require rows[last].first < top < rows[first].end()
   claim last - first < most
 
   prove has_room_at(rows, top, most)
@@ -269,7 +270,7 @@ pub proof fn source_grows(
   longer: [List<u8>],
 ) {
   require region.has_read(columns, rows, source), source.is_prefix_of(longer)
-  require region.top <= source.size or (rows.size > 0 and region.top == rows[0].first)
+  require region.top <= source.size or (rows.size > 0 and region.top <= rows[0].first)
   claim region.has_read(columns, rows, longer)
 
   prove every number in 0..columns.tile_count() {
