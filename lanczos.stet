@@ -5,11 +5,13 @@
 //
 // Pixels are converted to linear light, filtered across and then down with integer Lanczos-3
 // weights, and converted back. To scale a scan without holding all of it, use a Scaler.
+// `cut_up` makes many pictures from areas of one scan, and a Cutter does that by rows.
 
 pub module
 
 import parallel
 import ./src/cut
+import ./src/cutter
 import ./src/feed
 import ./src/image
 import ./src/kernel
@@ -30,6 +32,7 @@ pub type Area = cut.Area
 pub type CutSize = cut.CutSize
 pub type Turn = turn.Turn
 pub type Edges = cut.Edges
+pub type Cutter = cutter.Cutter
 
 pub type BadArea = cut.BadArea
 pub type BadDimensions = image.BadDimensions

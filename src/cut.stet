@@ -72,6 +72,14 @@ fn Job.new(wanted: Cut, scan: Dimensions) -> Job {
 pub fn Job.columns(self) -> List<Kernel> { @edges.kernels(@across) }
 pub fn Job.rows(self) -> List<Kernel> { @edges.kernels(@down) }
 
+// Returns the first of the scan's rows that the cut reads.
+pub fn Job.first_row(self) -> Size {
+  match @edges {
+    :alone => @down.start
+    :in_place => kernel.for_pixel(@down, 0).first
+  }
+}
+
 fn Edges.kernels(self, span: Span) -> List<Kernel> {
   match self {
     :alone => kernel.alone(span)

@@ -3,6 +3,7 @@
 import ./decode { block_rows }
 import ./grid
 import ./image { Dimensions, Layout, WrongByteCount }
+import ./kernel { Side }
 
 pub type Feed {
   pub readonly source: Dimensions,
@@ -41,12 +42,16 @@ WrongRowCount is Shown {
   }
 }
 
-// Returns the number of rows in a batch, for scaling `source` to `target`.
-pub fn batch_rows_for(source: Dimensions, target: Dimensions, layout: Layout) -> Size {
+// Returns the number of rows in a batch, if this many bytes are read and written for each.
+pub fn batch_rows_for(bytes_per_row: Int) -> Size {
+  require bytes_per_row > 0
   claim result > 0 and result % block_rows == 0
 
-  written_per_row = target.width * layout.channels * target.height / source.height
-  batch_bytes.ceil_div(source.width * layout.channels + written_per_row).round_up(block_rows)
+  batch_bytes.ceil_div(bytes_per_row).round_up(block_rows)
+}
+
+pub fn written_per_row(source_height: Side, target: Dimensions, layout: Layout) -> Size {
+  target.width * layout.channels * target.height / source_height
 }
 
 pub fn Feed.new(source: Dimensions, layout: Layout, batch_rows: Size) -> Feed {

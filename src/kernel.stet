@@ -80,7 +80,8 @@ pub fn in_place(span: Span) -> List<Kernel> {
   parallel.filled_by(span.target, position => for_pixel(span, position))
 }
 
-fn for_pixel(span: Span, position: Int) -> Kernel {
+// Returns one of `in_place`'s kernels.
+pub fn for_pixel(span: Span, position: Int) -> Kernel {
   require 0 <= position < span.target
 
   center = 2 * span.start * span.target + (2 * position + 1) * span.length

@@ -23,7 +23,8 @@ pub fn Scaler.new(source: Dimensions, target: Dimensions, layout: Layout) -> Sca
   claim result.feed.source == source and result.target == target and result.feed.layout == layout
   claim result.feed.rows_added == 0 and result.added().size == 0
 
-  batch_rows = feed.batch_rows_for(source, target, layout)
+  written = feed.written_per_row(source.height, target, layout)
+  batch_rows = feed.batch_rows_for(source.width * layout.channels + written)
   strip_count = if batch_rows >= source.height + block_rows { 1 } else { strips.count_for(target) }
   columns = kernel.for_axis(source.width, target.width)
   rows = kernel.for_axis(source.height, target.height)

@@ -39,6 +39,15 @@ test "each cut of a list comes out as it does by itself in the plain filter" (
   expect cut_up(scan, cuts) == cuts.map(cut => plain.cut(scan, cut))
 }
 
+test "and on a page of many batches, as it does by itself" (layout: Layout, seed: u32) {
+  // The last cut is enlarged so much that each batch is one block. By itself, a cut has one batch.
+  var rng = random.new(seed)
+  scan = noisy(Dimensions(20, 100 + rng.below(100)), layout, :any_level, seed)
+  cuts = List.filled_by(4, _ => any_cut(edit rng, scan.dimensions))
+  found = cut_up(scan, cuts + [exactly(Area(0, 0, 1, 1), 96, 96)])
+  expect found[..4] == cuts.map(cut => cut_one(scan, cut))
+}
+
 test "a cut that's alone is its area, copied out, scaled and turned" (
   size: Small,
   layout: Layout,

@@ -1,0 +1,110 @@
+// Cuts up a scan as its rows arrive. A cut gets its weights and its band in the first batch that it
+// reads, and gives them up in the last. No other batch spends anything on it.
+
+import ./cut { BadArea, Cut, Job }
+import ./decode { block_rows }
+import ./feed { Feed, WrongRowCount }
+import ./image { Dimensions, Image, Layout, WrongByteCount }
+import ./strips { Strips }
+
+pub type Cutter {
+  feed: Feed,
+  jobs: List<Job>,
+  // The cuts that the rows haven't reached. The next one that they will is last.
+  ahead: List<Start>,
+  running: List<Run> = [],
+  // Each cut's picture, once the rows have passed it.
+  pictures: List<Image?>,
+}
+
+// The cut at `place` in the list reads no row above `row`.
+data Start { place: Size, row: Size }
+
+type Run { place: Size, stage: Stage = :reached }
+type Stage = reached | filtering(Strips) | finished(Image)
+
+// It fails if any cut's area is empty or isn't all inside the scan.
+pub fn Cutter.new(scan: Dimensions, cuts: [Cut], layout: Layout) -> Cutter fails BadArea {
+  jobs = cut.jobs(cuts, scan)
+  var ahead = List.filled_by(jobs.size, place => Start { place, row: jobs[place].first_row() })
+  ahead.sort_by_int(start => -start.row)
+
+  // A cut that's enlarged needs short batches, or one would finish much of its picture at once.
+  var most_written: Size = 0
+  for job in jobs {
+    most_written = max(most_written, feed.written_per_row(job.down.length, job.target(), layout))
+  }
+
+  batch_rows = feed.batch_rows_for(scan.width * layout.channels + most_written)
+  pictures = List<Image?>.filled(jobs.size, none)
+  Cutter { feed: Feed(scan, layout, batch_rows), jobs, ahead, pictures }
+}
+
+// Takes the scan's next row, starting from the top, even if no cut needs it. A row that's refused
+// changes nothing.
+pub fn Cutter.add_row(edit self, row: [u8]) fails WrongByteCount | WrongRowCount {
+  @feed.add_row(row)
+  if not @feed.has_batch() { return }
+
+  start_reached(edit @ahead, edit @running, @feed)
+  advance_all(edit @running, @jobs, @feed)
+  collect_finished(edit @running, edit @pictures)
+  @feed.next_batch()
+}
+
+fn start_reached(edit ahead: List<Start>, edit running: List<Run>, rows: Feed) {
+  while ahead.last() is some(next) and next.row < rows.rows_added {
+    decreases ahead.size
+
+    running.push(Run { place: next.place })
+    _ = ahead.pop()
+  }
+}
+
+fn advance_all(edit running: [Run], jobs: [Job], rows: Feed) {
+  running.parallel_each((_, edit run) => {
+    run.stage = replace(edit run.stage, :reached).after_batch(jobs[run.place], rows)
+  })
+}
+
+// A small cut goes through all of its stages in one call. So however many of those a batch has,
+// only a few hold a band at once.
+fn Stage.after_batch(take self, job: Job, rows: Feed) -> Stage {
+  var parts = match take self {
+    :reached => new_strips(job, rows)
+    :filtering(started) => started
+    :finished(picture) => return :finished(picture)
+  }
+
+  parts.add_rows(rows.waiting(), rows.top, rows.rows_added)
+  if not parts.is_finished() { return :filtering(parts) }
+  :finished(job.finish(rows.layout, parts.finish()))
+}
+
+fn new_strips(job: Job, rows: Feed) -> Strips {
+  count = strips.count_for(job.target())
+  Strips(job.columns(), job.rows(), rows.source.width, rows.layout, count, rows.passed)
+}
+
+fn collect_finished(edit running: List<Run>, edit pictures: [Image?]) {
+  runs = replace(edit running, [])
+  for run in take runs {
+    Run { place, stage } = take run
+    match take stage {
+      :finished(picture) => pictures[place] = picture
+      unfinished => running.push(Run { place, stage: unfinished })
+    }
+  }
+}
+
+// Returns a picture for each cut, in the list's order. It fails if any of the scan's rows haven't
+// been added.
+pub fn Cutter.finish(take self) -> List<Image> fails WrongRowCount {
+  @feed.check_complete()
+  var pictures = List<Image>()
+  for picture in take @pictures {
+    pictures.push(picture else panic("every cut ends by the scan's last row"))
+  }
+
+  pictures
+}
