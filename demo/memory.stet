@@ -1,10 +1,8 @@
 // Streams one RGB scan through a Scaler, and prints the most memory that the program held, in
 // bytes. It never holds more than a row of the scan itself. It needs Linux.
 
-import io
 import lanczos { Dimensions, Scaler }
-
-data NoPeak {}
+import ./peak { peak_bytes }
 
 fn main() -> u8 {
   sides = Env.args().filter_map(arg => arg.to_int())
@@ -21,11 +19,4 @@ fn main() -> u8 {
 
   Console.print("{peak_bytes()}")
   0
-}
-
-fn peak_bytes() -> Int {
-  status = io.read("/proc/self/status")
-  line = status.split('\n').first_where(line => line.starts_with("VmHWM:")) else fail NoPeak {}
-  kilobytes = line.words().get(1)?.to_int() else fail NoPeak {}
-  kilobytes * 1024
 }

@@ -1,0 +1,92 @@
+// Cuts up a large RGB page, whole or by rows. It prints the number of pictures, their bytes in all,
+// their checksum, the milliseconds taken and the most bytes that the program held. It needs Linux.
+
+import crc
+import lanczos { Area, Cut, Cutter, Dimensions, Edges, Image, Turn }
+import ./peak { peak_bytes }
+
+table Page  | width: Int | height: Int {
+  stamps    | 8000       | 6000
+  close_ups | 8000       | 6000
+  sideways  | 8000       | 6000
+  crowded   | 100        | 100
+  tallest   | 100        | 1_048_576
+  widest    | 1_048_576  | 48
+}
+
+fn main() -> u8 {
+  args = Env.args().map(arg => "{arg}")
+  if args is [name, how] and Page.from_name(name) is some(page) and how is "whole" | "rows" {
+    report(page, how == "whole")
+    return 0
+  }
+
+  Log.line("usage: album stamps|close_ups|sideways|crowded|tallest|widest whole|rows")
+  2
+}
+
+fn report(page: Page, is_whole: Bool) {
+  (scan, cuts, row_size) = (Dimensions(page.width, page.height), page.cuts(), page.width * 3)
+
+  // Each row starts somewhere else in the pattern.
+  pattern = List.filled_by(row_size + 251, at => u8.wrap(at * at / 7))
+  var pictures = List<Image>(), start = Clock.monotonic()
+  if is_whole {
+    var pixels = List<u8>()
+    pixels.reserve(row_size * scan.height)
+    for y in 0..scan.height { pixels.extend(pattern[y % 251..][..row_size]) }
+    start = Clock.monotonic()
+    pictures = lanczos.cut_up(Image(scan, :rgb, pixels), cuts)
+  } else {
+    var cutter = Cutter(scan, cuts, :rgb)
+    for y in 0..scan.height { cutter.add_row(pattern[y % 251..][..row_size]) }
+    pictures = cutter.finish()
+  }
+
+  elapsed = Clock.monotonic() - start
+  var checksum = u32(0)
+  for picture in pictures { checksum = crc.crc32(checksum, picture.pixels) }
+  bytes = pictures.sum(picture => picture.pixels.size)
+  Console.print("{pictures.size} {bytes} {checksum} {elapsed.ms()} {peak_bytes()}")
+}
+
+fn Page.cuts(self) -> List<Cut> {
+  match self {
+    :stamps => stamps()
+    :close_ups => varied(stamps())
+    :sideways => {
+      [
+        Cut {
+          area: Area(0, 0, @width, @height),
+          size: :frame(Dimensions(8000, 8000)),
+          turn: :quarter,
+        },
+      ]
+    }
+    :crowded | :tallest => varied(List.filled_by(100_000, n => {
+      area = Area(n % 90, n * 7919 % (@height - 10), 10, 10)
+      Cut { area, size: :exactly(Dimensions(4, 4)) }
+    }))
+    :widest => varied(List.filled_by(8, n => {
+      Cut { area: Area(n, n, @width - n, 40), size: :exactly(Dimensions(1 + n, 3)) }
+    }))
+  }
+}
+
+// Four rows of six stamps, each in two sizes.
+fn stamps() -> List<Cut> {
+  List.filled_by(48, n => {
+    (column, row, side) = (n / 2 % 6, n / 12, if n % 2 == 0 { 150 } else { 400 })
+    area = Area(200 + 1300 * column, 200 + 1400 * row, 1000, 1200)
+    Cut { area, size: :frame(Dimensions(side, side)) }
+  })
+}
+
+// Gives the cuts each turn and each kind of edge.
+fn varied(cuts: [Cut]) -> List<Cut> {
+  List.filled_by(cuts.size, n => Cut {
+    ..cuts[n],
+    turn: Turn.all[n % 4],
+    edges: Edges.all[n / 4 % 2],
+  })
+}
