@@ -36,6 +36,10 @@ pub data Job { across: Span, down: Span, turn: Turn, edges: Edges }
 
 // Returns a job for each cut, or refuses them all.
 pub fn jobs(cuts: [Cut], scan: Dimensions) -> List<Job> fails BadArea {
+  claim if succeeds {
+    result.size == cuts.size and every job in result { job.is_for(scan) }
+  }
+
   if cuts.find_where(each_cut => not each_cut.area.fits(scan)) is some(place) {
     fail BadArea { place, area: cuts[place].area, scan }
   }
@@ -69,11 +73,17 @@ fn Job.new(wanted: Cut, scan: Dimensions) -> Job {
   }
 }
 
+pub spec fn Job.is_for(self, scan: Dimensions) -> Bool {
+  @across.size == scan.width and @down.size == scan.height
+}
+
 pub fn Job.columns(self) -> List<Kernel> { @edges.kernels(@across) }
 pub fn Job.rows(self) -> List<Kernel> { @edges.kernels(@down) }
 
 // Returns the first of the scan's rows that the cut reads.
 pub fn Job.first_row(self) -> Size {
+  claim if @rows() returns kernels { result == kernels[0].first }
+
   match @edges {
     :alone => @down.start
     :in_place => kernel.for_pixel(@down, 0).first
@@ -81,6 +91,8 @@ pub fn Job.first_row(self) -> Size {
 }
 
 fn Edges.kernels(self, span: Span) -> List<Kernel> {
+  claim result.size == span.target and kernel.are_for(result, span.size)
+
   match self {
     :alone => kernel.alone(span)
     :in_place => kernel.in_place(span)

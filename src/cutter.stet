@@ -1,6 +1,8 @@
 // Cuts up a scan as its rows arrive. A cut gets its weights and its band in the first batch that it
 // reads, and gives them up in the last. No other batch spends anything on it.
 
+part proofs/cutter
+
 import ./cut { BadArea, Cut, Job }
 import ./decode { block_rows }
 import ./feed { Feed, WrongRowCount }
@@ -16,6 +18,12 @@ pub type Cutter {
   // Each cut's picture, once the rows have passed it.
   pictures: List<Image?>,
 }
+  claim @pictures.size == @jobs.size and every job in @jobs { job.is_for(@feed.source) }
+  claim every start in @ahead { start.is_ahead(@jobs, @feed.top) } and is_by_row(@ahead)
+  claim every run in @running { run.is_at(before_batch(@jobs, @feed)) }
+
+  // The last batch isn't left waiting.
+  claim @feed.rows_added < @feed.source.height or @feed.top == @feed.source.height
 
 // The cut at `place` in the list reads no row above `row`.
 data Start { place: Size, row: Size }
@@ -46,13 +54,23 @@ pub fn Cutter.add_row(edit self, row: [u8]) fails WrongByteCount | WrongRowCount
   @feed.add_row(row)
   if not @feed.has_batch() { return }
 
-  start_reached(edit @ahead, edit @running, @feed)
+  start_reached(edit @ahead, edit @running, @feed, proof_only(@jobs))
   advance_all(edit @running, @jobs, @feed)
-  collect_finished(edit @running, edit @pictures)
+  collect_finished(edit @running, edit @pictures, proof_only(past_batch(@jobs, @feed)))
   @feed.next_batch()
 }
 
-fn start_reached(edit ahead: List<Start>, edit running: List<Run>, rows: Feed) {
+fn start_reached(
+  edit ahead: List<Start>,
+  edit running: List<Run>,
+  rows: Feed,
+  jobs: ProofOnly<List<Job>>,
+) {
+  proved require every start in ahead { start.is_ahead(jobs, rows.top) } and is_by_row(ahead)
+  proved require every run in running { run.is_at(before_batch(jobs, rows)) }
+  claim every start in ahead { start.is_ahead(jobs, rows.rows_added) } and is_by_row(ahead)
+  claim every run in running { run.is_at(before_batch(jobs, rows)) }
+
   while ahead.last() is some(next) and next.row < rows.rows_added {
     decreases ahead.size
 
@@ -62,6 +80,10 @@ fn start_reached(edit ahead: List<Start>, edit running: List<Run>, rows: Feed) {
 }
 
 fn advance_all(edit running: [Run], jobs: [Job], rows: Feed) {
+  proved require has_new_batch(rows) and every job in jobs { job.is_for(rows.source) }
+  proved require every run in running { run.is_at(before_batch(jobs, rows)) }
+  claim every run in running { run.is_at(past_batch(jobs, rows)) }
+
   running.parallel_each((_, edit run) => {
     run.stage = replace(edit run.stage, :reached).after_batch(jobs[run.place], rows)
   })
@@ -70,6 +92,10 @@ fn advance_all(edit running: [Run], jobs: [Job], rows: Feed) {
 // A small cut goes through all of its stages in one call. So however many of those a batch has,
 // only a few hold a band at once.
 fn Stage.after_batch(take self, job: Job, rows: Feed) -> Stage {
+  proved require has_new_batch(rows) and job.is_for(rows.source)
+  proved require @is_at(job, rows.layout, rows.passed)
+  claim result.is_at(job, rows.layout, rows.added())
+
   var parts = match take self {
     :reached => new_strips(job, rows)
     :filtering(started) => started
@@ -82,11 +108,17 @@ fn Stage.after_batch(take self, job: Job, rows: Feed) -> Stage {
 }
 
 fn new_strips(job: Job, rows: Feed) -> Strips {
+  proved require job.is_for(rows.source) and Stage.reached.is_at(job, rows.layout, rows.passed)
+  claim are_for(result, job, rows.layout, rows.passed)
+
   count = strips.count_for(job.target())
   Strips(job.columns(), job.rows(), rows.source.width, rows.layout, count, rows.passed)
 }
 
-fn collect_finished(edit running: List<Run>, edit pictures: [Image?]) {
+fn collect_finished(edit running: List<Run>, edit pictures: [Image?], now: ProofOnly<Progress>) {
+  proved require every run in running { run.is_at(now) }
+  claim every run in running { run.is_at(now) }
+
   runs = replace(edit running, [])
   for run in take runs {
     Run { place, stage } = take run

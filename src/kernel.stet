@@ -51,6 +51,7 @@ pub data Span { size: Side, start: Size, length: Side, target: Side } where star
 pub fn for_axis(source: Side, target: Side) -> List<Kernel> {
   claim result.size == target and in_order(result)
   claim result[0].first == 0 and every each_kernel in result { each_kernel.end() <= source }
+  claim result[target - 1].end() == source
 
   in_place(Span { size: source, start: 0, length: source, target })
 }
@@ -62,15 +63,25 @@ pub fn alone(span: Span) -> List<Kernel> {
     span.start <= each_kernel.first and each_kernel.end() <= span.start + span.length
   }
 
+  claim are_moved(result, for_axis(span.length, span.target), span.start)
+
   var kernels = for_axis(span.length, span.target)
   for edit each_kernel in kernels { each_kernel.first += span.start }
   kernels
+}
+
+// The kernels have the weights of `others`, for the pixels `distance` farther on.
+pub spec fn are_moved(kernels: [Kernel], others: [Kernel], distance: Int) -> Bool {
+  kernels.size == others.size and every at, other in others {
+    kernels[at].first == other.first + distance and kernels[at].weights == other.weights
+  }
 }
 
 // Returns kernels that read past the span's ends, and mirror only at those of the axis.
 pub fn in_place(span: Span) -> List<Kernel> {
   claim result.size == span.target and in_order(result)
   claim every each_kernel in result { each_kernel.end() <= span.size }
+  claim every position in 0..span.target { result[position] == for_pixel(span, position) }
 
   // A short span takes less time than waking the other cores would.
   if max(span.length, span.target) < 256 {

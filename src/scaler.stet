@@ -12,6 +12,7 @@ pub type Scaler { feed: Feed, target: Dimensions, strips: Strips }
   claim @strips.columns == kernel.for_axis(@feed.source.width, @target.width)
   claim @strips.rows == kernel.for_axis(@feed.source.height, @target.height)
   claim @strips.source == @feed.passed
+  claim @strips.needs_rows() or @feed.top == @feed.source.height
 
   // The last batch isn't left waiting.
   claim @feed.rows_added < @feed.source.height or @feed.top == @feed.source.height

@@ -33,6 +33,8 @@ pub type Strips {
   claim model.picture(@source, @layout, @columns, @rows[..@rows_joined]).is_prefix_of(@pixels)
   claim cover(@strips, @target_row_size) and every strip in @strips { strip.is_at(@progress()) }
 
+pub spec fn Strips.needs_rows(self) -> Bool { @rows_finished < @rows.size }
+
 spec fn Strips.progress(self) -> Progress {
   Progress {
     source: @source,
@@ -70,10 +72,11 @@ pub fn Strips.new(
 ) -> Strips {
   require 1 <= count <= columns.size, rows.size > 0
   proved require kernel.are_for(columns, source_width)
-  proved require kernel.in_order(rows) and source.size <= rows[0].first
+  proved require kernel.in_order(rows)
+  proved require source.size <= rows[0].first and source.size % block_rows == 0
   claim result.source == source and result.layout == layout
   claim result.source_row_size == source_width * layout.channels
-  claim result.columns == columns and result.rows == old rows
+  claim result.columns == columns and result.rows == old rows and result.needs_rows()
 
   source_row_size = source_width * layout.channels
   start: ProofOnly<Progress> =
@@ -111,7 +114,7 @@ fn Strip.new(
 ) -> Strip {
   require 0 <= left < right <= all_columns.size, rows.size > 0
   proved require kernel.in_order(all_columns) and kernel.in_order(rows)
-  proved require start.source.size <= rows[0].first
+  proved require start.source.size <= rows[0].first and start.source.size % block_rows == 0
   proved require every column in all_columns {
     column.end() * layout.channels <= start.source_row_size
   }
@@ -139,7 +142,7 @@ fn Strip.new(
 pub fn Strips.add_rows(edit self, source_rows: [u8], top: Size, bottom: Size) {
   spec count = bottom - top
 
-  proved require top == @source.size
+  proved require top == @source.size and @needs_rows()
   proved require count >= 0 and source_rows.size == count * @source_row_size
 
   // They have to be whole blocks, unless they're the last.
@@ -149,6 +152,11 @@ pub fn Strips.add_rows(edit self, source_rows: [u8], top: Size, bottom: Size) {
   claim @source == old @source + grid.rows_of(source_rows, @source_row_size, count)
   claim @layout == old @layout and @columns == old @columns and @rows == old @rows
   claim @source_row_size == old @source_row_size
+  claim if @is_finished() {
+    every row in @rows { row.end() <= bottom }
+  } else {
+    @needs_rows()
+  }
 
   (rows, row_size, joined) = (@rows[..], @source_row_size, @rows_joined)
   finished = rows.partition_point(row => row.end() <= bottom)
@@ -192,6 +200,7 @@ fn Strip.add_rows(
   proved require @is_at(before) and is_next_batch(before, after, batch.pixels)
   proved require rows == after.rows and batch.row_size == after.source_row_size
   proved require top == before.source.size and joined == after.joined and finished == after.finished
+  proved require before.finished < rows.size
   claim @is_at(after)
   claim @left == old @left and @columns.row_size == old @columns.row_size
 
@@ -248,6 +257,7 @@ fn Strips.join(edit self) {
     and @columns == old @columns
     and @rows == old @rows
   claim @source_row_size == old @source_row_size
+  claim @rows_joined == @rows_finished == old @rows_finished
 
   row_size = @target_row_size
   spec now = @progress()

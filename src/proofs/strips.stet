@@ -28,13 +28,20 @@ spec fn Strip.is_at(self, now: Progress) -> Bool {
   opaque
 
   @is_part_of(now.columns, now.layout, now.source_row_size)
-    and @region.has_read(@columns, now.rows, now.source)
-    and @region.top % block_rows == 0
-    and now.source.size <= @region.top < now.source.size + block_rows
+    and (now.finished == now.rows.size or @can_continue(now.rows, now.source))
     and 0 <= now.joined <= now.finished <= now.rows.size
     and @region.rows_finished == now.finished
     and model.picture(now.source, now.layout, @columns.kernels, now.rows[now.joined..now.finished])
       .is_prefix_of(@levels)
+}
+
+// The strip's next block is the source's next, unless that's above the first row that it reads.
+spec fn Strip.can_continue(self, rows: [Kernel], source: [List<u8>]) -> Bool {
+  rows.size > 0
+    and @region.has_read(@columns, rows, source)
+    and @region.top % block_rows == 0
+    and source.size <= @region.top
+    and (@region.top < source.size + block_rows or @region.top <= rows[0].first)
 }
 
 // The strips lie side by side, from one end of a row to the other.

@@ -1,0 +1,56 @@
+// What each cut has to hold, when the rows have got so far.
+
+part of cutter
+
+spec data Progress { jobs: List<Job>, layout: Layout, source: List<List<u8>> }
+
+spec fn before_batch(jobs: [Job], rows: Feed) -> Progress {
+  Progress { jobs, layout: rows.layout, source: rows.passed }
+}
+
+spec fn past_batch(jobs: [Job], rows: Feed) -> Progress {
+  Progress { jobs, layout: rows.layout, source: rows.added() }
+}
+
+spec fn has_new_batch(rows: Feed) -> Bool { rows.has_batch() and rows.top < rows.rows_added }
+
+spec fn Start.is_ahead(self, jobs: [Job], top: Int) -> Bool {
+  @place < jobs.size and top <= @row and starts_from(jobs[@place], @row)
+}
+
+// The job reads no row above `top`.
+spec fn starts_from(job: Job, top: Int) -> Bool {
+  if job.rows() returns rows { top <= rows[0].first }
+}
+
+spec fn is_by_row(ahead: [Start]) -> Bool {
+  every j in 0..ahead.size {
+    every i in 0..j { ahead[i].row >= ahead[j].row }
+  }
+}
+
+spec fn Run.is_at(self, now: Progress) -> Bool {
+  @place < now.jobs.size and @stage.is_at(now.jobs[@place], now.layout, now.source)
+}
+
+spec fn Stage.is_at(self, job: Job, layout: Layout, source: [List<u8>]) -> Bool {
+  opaque
+
+  match self {
+    :reached => starts_from(job, source.size)
+    :filtering(parts) => are_for(parts, job, layout, source)
+    :finished(_) => true
+  }
+}
+
+// The strips were made for the job, have been given `source`, and need more.
+spec fn are_for(parts: Strips, job: Job, layout: Layout, source: [List<u8>]) -> Bool {
+  job.columns() returns _
+    and job.rows() returns _
+    and parts.columns == job.columns()
+    and parts.rows == job.rows()
+    and parts.layout == layout
+    and parts.source_row_size == job.across.size * layout.channels
+    and parts.source == source
+    and parts.needs_rows()
+}
