@@ -10,7 +10,7 @@
 pub module
 
 import parallel
-import ./src/cut
+import ./src/cut { Job }
 import ./src/cutter
 import ./src/feed
 import ./src/image
@@ -81,7 +81,26 @@ pub fn scale(source: Image, target: Dimensions) -> Image {
 // Returns a picture for each cut, in the list's order. It fails if any cut's area is empty or isn't
 // all inside the scan.
 pub fn cut_up(scan: Image, cuts: [Cut]) -> List<Image> fails BadArea {
-  parallel.map(cut.jobs(cuts, scan.dimensions), job => {
-    job.finish(scan.layout, whole.filter(scan, job.columns(), job.rows()))
-  })
+  claim succeeds == every wanted in cuts { wanted.area.is_inside(scan.dimensions) }
+  claim if fails BadArea(bad) { bad.is_first(cuts, scan.dimensions) }
+  claim if succeeds {
+    result.size == cuts.size and every place, picture in result {
+      Job(cuts[place], scan.dimensions).gives(scan.rows(), scan.layout, picture)
+    }
+  }
+
+  claim if succeeds {
+    every place, picture in result {
+      picture.layout == scan.layout and cuts[place].is_sized(picture.dimensions)
+    }
+  }
+
+  parallel.map(cut.jobs(cuts, scan.dimensions), job => cut_out(scan, job))
+}
+
+fn cut_out(scan: Image, job: Job) -> Image {
+  proved require job.is_for(scan.dimensions)
+  claim job.gives(scan.rows(), scan.layout, result)
+
+  job.finish(scan.layout, whole.filter(scan, job.columns(), job.rows()))
 }

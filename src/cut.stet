@@ -2,6 +2,7 @@
 
 import ./image { Dimensions, Image, Layout }
 import ./kernel { Kernel, Span }
+import ./model
 import ./turn { Turn }
 
 // A rectangle of whole pixels, counted from 0 at the scan's top left.
@@ -9,6 +10,11 @@ pub data Area { left: Int, top: Int, width: Int, height: Int }
 
 pub fn Area.new(left: Int, top: Int, width: Int, height: Int) -> Area {
   Area { left, top, width, height }
+}
+
+// The area has at least one pixel, and all of its pixels are the scan's.
+pub spec fn Area.is_inside(self, scan: Dimensions) -> Bool {
+  0 <= @left < @left + @width <= scan.width and 0 <= @top < @top + @height <= scan.height
 }
 
 // The size of the finished picture, after its turn. Exact dimensions may enlarge or stretch the
@@ -21,8 +27,32 @@ pub type Edges = alone | in_place
 
 pub data Cut { area: Area, size: CutSize, turn: Turn = :unturned, edges: Edges = :alone }
 
+// These are the dimensions that the cut asks for.
+pub spec fn Cut.is_sized(self, found: Dimensions) -> Bool {
+  require 1 <= @area.width <= kernel.max_side, 1 <= @area.height <= kernel.max_side
+
+  shape = match @turn {
+    :unturned | :half => Dimensions { width: @area.width, height: @area.height }
+    :quarter | :three_quarters => Dimensions { width: @area.height, height: @area.width }
+  }
+
+  match @size {
+    :exactly(dimensions) => found == dimensions
+    :frame(frame) => found == shape.fit_within(frame)
+  }
+}
+
 // The cut at `place` in the list has an area that's empty, or isn't all inside the scan.
 pub data BadArea { place: Int, area: Area, scan: Dimensions }
+
+// The refusal is of the first cut that's wrong, and has the right numbers.
+pub spec fn BadArea.is_first(self, cuts: [Cut], scan: Dimensions) -> Bool {
+  0 <= @place < cuts.size
+    and @area == cuts[@place].area
+    and @scan == scan
+    and not @area.is_inside(scan)
+    and every earlier in 0..@place { cuts[earlier].area.is_inside(scan) }
+}
 
 BadArea is Shown {
   fn text(self) -> Text {
@@ -36,9 +66,9 @@ pub data Job { across: Span, down: Span, turn: Turn, edges: Edges }
 
 // Returns a job for each cut, or refuses them all.
 pub fn jobs(cuts: [Cut], scan: Dimensions) -> List<Job> fails BadArea {
-  claim if succeeds {
-    result.size == cuts.size and every job in result { job.is_for(scan) }
-  }
+  claim succeeds == every wanted in cuts { wanted.area.is_inside(scan) }
+  claim if fails BadArea(bad) { bad.is_first(cuts, scan) }
+  claim if succeeds { are_jobs(result, cuts, scan) }
 
   if cuts.find_where(each_cut => not each_cut.area.fits(scan)) is some(place) {
     fail BadArea { place, area: cuts[place].area, scan }
@@ -47,16 +77,26 @@ pub fn jobs(cuts: [Cut], scan: Dimensions) -> List<Job> fails BadArea {
   cuts.map(each_cut => Job(each_cut, scan))
 }
 
+pub spec fn are_jobs(found: [Job], cuts: [Cut], scan: Dimensions) -> Bool {
+  found.size == cuts.size and every place, job in found {
+    cuts[place].area.is_inside(scan) and job == Job(cuts[place], scan)
+  }
+}
+
 // This subtracts, since a sum of the caller's numbers could overflow.
 fn Area.fits(self, scan: Dimensions) -> Bool {
+  claim result == @is_inside(scan)
+
   @width >= 1
     and @height >= 1
     and 0 <= @left <= scan.width - @width
     and 0 <= @top <= scan.height - @height
 }
 
-fn Job.new(wanted: Cut, scan: Dimensions) -> Job {
-  require wanted.area.fits(scan)
+pub fn Job.new(wanted: Cut, scan: Dimensions) -> Job {
+  proved require wanted.area.is_inside(scan)
+  claim never panics
+  claim result.is_for(scan) and wanted.is_sized(result.turn.sides(result.target()))
 
   Area { left, top, width, height } = wanted.area
   finished = match wanted.size {
@@ -102,8 +142,25 @@ fn Edges.kernels(self, span: Span) -> List<Kernel> {
 // Returns the dimensions that the area is scaled to, before it's turned.
 pub fn Job.target(self) -> Dimensions { Dimensions { width: @across.target, height: @down.target } }
 
+// The picture is the model's for the job's kernels, turned. `source` has all the rows that they
+// read.
+pub spec fn Job.gives(self, source: [List<u8>], layout: Layout, picture: Image) -> Bool {
+  opaque
+
+  @columns() returns _
+    and @rows() returns _
+    and kernel.are_for(@rows(), source.size)
+    and picture.dimensions == @turn.sides(@target())
+    and picture.layout == layout
+    and picture.pixels
+      == @turn.levels(model.picture(source, layout, @columns(), @rows()), @target(), layout)
+}
+
 // Makes the finished picture from the scaled pixels.
 pub fn Job.finish(self, layout: Layout, take pixels: List<u8>) -> Image {
+  claim result.dimensions == @turn.sides(@target()) and result.layout == layout
+  claim result.pixels == @turn.levels(old pixels, @target(), layout)
+
   scaled = Image(@target(), layout, pixels) catch _ { panic("the pixels were made for the target") }
   @turn.apply(scaled)
 }

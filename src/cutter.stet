@@ -7,6 +7,7 @@ import ./cut { BadArea, Cut, Job }
 import ./decode { block_rows }
 import ./feed { Feed, WrongRowCount }
 import ./image { Dimensions, Image, Layout, WrongByteCount }
+import ./model
 import ./strips { Strips }
 
 pub type Cutter {
@@ -18,12 +19,16 @@ pub type Cutter {
   // Each cut's picture, once the rows have passed it.
   pictures: List<Image?>,
 }
-  claim @pictures.size == @jobs.size and every job in @jobs { job.is_for(@feed.source) }
+  claim are_right(@pictures, before_batch(@jobs, @feed))
+  claim every job in @jobs { job.is_for(@feed.source) }
   claim every start in @ahead { start.is_ahead(@jobs, @feed.top) } and is_by_row(@ahead)
   claim every run in @running { run.is_at(before_batch(@jobs, @feed)) }
 
   // The last batch isn't left waiting.
   claim @feed.rows_added < @feed.source.height or @feed.top == @feed.source.height
+
+// The rows that have been added so far.
+pub spec fn Cutter.added(self) -> [List<u8>] { @feed.added() }
 
 // The cut at `place` in the list reads no row above `row`.
 data Start { place: Size, row: Size }
@@ -33,6 +38,14 @@ type Stage = reached | filtering(Strips) | finished(Image)
 
 // It fails if any cut's area is empty or isn't all inside the scan.
 pub fn Cutter.new(scan: Dimensions, cuts: [Cut], layout: Layout) -> Cutter fails BadArea {
+  claim succeeds == every wanted in cuts { wanted.area.is_inside(scan) }
+  claim if fails BadArea(bad) { bad.is_first(cuts, scan) }
+  claim if succeeds {
+    cut.are_jobs(result.jobs, cuts, scan) and result.added().size == 0
+  }
+
+  claim if succeeds { result.feed.source == scan and result.feed.layout == layout }
+
   jobs = cut.jobs(cuts, scan)
   var ahead = List.filled_by(jobs.size, place => Start { place, row: jobs[place].first_row() })
   ahead.sort_by_int(start => -start.row)
@@ -51,11 +64,18 @@ pub fn Cutter.new(scan: Dimensions, cuts: [Cut], layout: Layout) -> Cutter fails
 // Takes the scan's next row, starting from the top, even if no cut needs it. A row that's refused
 // changes nothing.
 pub fn Cutter.add_row(edit self, row: [u8]) fails WrongByteCount | WrongRowCount {
+  claim succeeds == (old @feed).accepts(row)
+  claim if succeeds { @added() == (old self).added() + [row] } else { identical(self, old self) }
+  claim @feed.source == old @feed.source and @feed.layout == old @feed.layout and @jobs == old @jobs
+  claim if fails WrongByteCount(wrong) { @feed.is_wrong_size(row, wrong) }
+  claim if fails WrongRowCount(wrong) { @feed.is_one_too_many(wrong) }
+
   @feed.add_row(row)
   if not @feed.has_batch() { return }
 
   start_reached(edit @ahead, edit @running, @feed, proof_only(@jobs))
   advance_all(edit @running, @jobs, @feed)
+  proof pictures_stay_right(@pictures, @jobs, @feed)
   collect_finished(edit @running, edit @pictures, proof_only(past_batch(@jobs, @feed)))
   @feed.next_batch()
 }
@@ -99,7 +119,10 @@ fn Stage.after_batch(take self, job: Job, rows: Feed) -> Stage {
   var parts = match take self {
     :reached => new_strips(job, rows)
     :filtering(started) => started
-    :finished(picture) => return :finished(picture)
+    :finished(picture) => {
+      proof picture_stays_right(job, rows, picture)
+      return :finished(picture)
+    }
   }
 
   parts.add_rows(rows.waiting(), rows.top, rows.rows_added)
@@ -116,8 +139,8 @@ fn new_strips(job: Job, rows: Feed) -> Strips {
 }
 
 fn collect_finished(edit running: List<Run>, edit pictures: [Image?], now: ProofOnly<Progress>) {
-  proved require every run in running { run.is_at(now) }
-  claim every run in running { run.is_at(now) }
+  proved require every run in running { run.is_at(now) } and are_right(pictures, now)
+  claim every run in running { run.is_at(now) } and are_right(pictures, now)
 
   runs = replace(edit running, [])
   for run in take runs {
@@ -132,6 +155,19 @@ fn collect_finished(edit running: List<Run>, edit pictures: [Image?], now: Proof
 // Returns a picture for each cut, in the list's order. It fails if any of the scan's rows haven't
 // been added.
 pub fn Cutter.finish(take self) -> List<Image> fails WrongRowCount {
+  spec start = old self
+
+  claim succeeds == (start.added().size == start.feed.source.height)
+  claim if succeeds {
+    result.size == start.jobs.size and every place, picture in result {
+      start.jobs[place].gives(start.added(), start.feed.layout, picture)
+    }
+  }
+
+  claim if fails WrongRowCount(wrong) {
+    wrong.expected == start.feed.source.height and wrong.found == start.added().size
+  }
+
   @feed.check_complete()
   var pictures = List<Image>()
   for picture in take @pictures {

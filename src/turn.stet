@@ -1,7 +1,7 @@
 // Turns a picture clockwise, by moving its pixels.
 
 import parallel
-import ./image { Dimensions, Image }
+import ./image { Dimensions, Image, Layout }
 
 pub table Turn   | is_sideways: Bool {
   unturned       | false
@@ -17,7 +17,39 @@ pub fn Turn.sides(self, dimensions: Dimensions) -> Dimensions {
   Dimensions { width: dimensions.height, height: dimensions.width }
 }
 
+// Where the turned picture's pixel at (x, y) was, in a picture of the dimensions `before`.
+spec fn Turn.origin(self, before: Dimensions, x: Int, y: Int) -> (Int, Int) {
+  match self {
+    :unturned => (x, y)
+    :quarter => (y, before.height - 1 - x)
+    :half => (before.width - 1 - x, before.height - 1 - y)
+    :three_quarters => (before.width - 1 - y, x)
+  }
+}
+
+// The level of sample `at` in the turned picture's row `y`.
+spec fn Turn.level(self, pixels: [u8], before: Dimensions, channels: Int, y: Int, at: Int) -> u8 {
+  opaque
+
+  require channels > 0
+
+  (from_x, from_y) = @origin(before, at / channels, y)
+  pixels.get((from_y * before.width + from_x) * channels + at % channels) else 0
+}
+
+// The turned picture's levels, a row after another.
+pub spec fn Turn.levels(self, pixels: [u8], before: Dimensions, layout: Layout) -> [u8] {
+  opaque
+
+  row_size = @sides(before).width * layout.channels
+  range_list(0, row_size * @sides(before).height)
+    .map(at => @level(pixels, before, layout.channels, at / row_size, at % row_size))
+}
+
 pub fn Turn.apply(self, take picture: Image) -> Image {
+  claim result.dimensions == @sides(old picture.dimensions) and result.layout == old picture.layout
+  claim result.pixels == @levels(old picture.pixels, old picture.dimensions, old picture.layout)
+
   Dimensions { width, height } = picture.dimensions
   walk = match self {
     :unturned => return picture
@@ -39,16 +71,37 @@ pub fn Turn.apply(self, take picture: Image) -> Image {
 // that go to its right and below it.
 data Walk { start: Int, across: Int, down: Int }
 
+spec fn Walk.level(self, pixels: [u8], channels: Int, y: Int, at: Int) -> u8 {
+  opaque
+
+  require channels > 0
+
+  pixels.get((@start + at / channels * @across + y * @down) * channels + at % channels) else 0
+}
+
 fn gather<channels>(from: [u8], walk: Walk, turned: Dimensions) -> List<u8> {
+  spec size = turned.width * channels
+
+  claim result.size == size * turned.height
+  claim every at, level in result { level == walk.level(from, channels, at / size, at % size) }
+
   row_size = turned.width * channels
   var pixels = List.filled(row_size * turned.height, u8(0))
   parallel.each_index(turned.height, y => {
-    edit row = pixels.chunk(y, row_size)
-    for x in 0..turned.width {
-      at = (walk.start + x * walk.across + y * walk.down) * channels
-      for channel in 0..channels { row[x * channels + channel] = from[at + channel] }
-    }
+    gather_row<channels>(from, walk, y, edit pixels.chunk(y, row_size))
   })
 
   pixels
+}
+
+fn gather_row<channels>(from: [u8], walk: Walk, y: Int, edit row: [u8]) {
+  require row.size % channels == 0
+  claim every at in 0..row.size { row[at] == walk.level(from, channels, y, at) }
+
+  for x in 0..row.size / channels {
+    invariant every done in 0..x * channels { row[done] == walk.level(from, channels, y, done) }
+
+    at = (walk.start + x * walk.across + y * walk.down) * channels
+    for channel in 0..channels { row[x * channels + channel] = from[at + channel] }
+  }
 }

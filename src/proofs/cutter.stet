@@ -39,7 +39,7 @@ spec fn Stage.is_at(self, job: Job, layout: Layout, source: [List<u8>]) -> Bool 
   match self {
     :reached => starts_from(job, source.size)
     :filtering(parts) => are_for(parts, job, layout, source)
-    :finished(_) => true
+    :finished(picture) => job.gives(source, layout, picture)
   }
 }
 
@@ -53,4 +53,28 @@ spec fn are_for(parts: Strips, job: Job, layout: Layout, source: [List<u8>]) -> 
     and parts.source_row_size == job.across.size * layout.channels
     and parts.source == source
     and parts.needs_rows()
+}
+
+// Each picture that's finished is its job's.
+spec fn are_right(pictures: [Image?], now: Progress) -> Bool {
+  pictures.size == now.jobs.size and every place, found in pictures {
+    if found is some(picture) { now.jobs[place].gives(now.source, now.layout, picture) }
+  }
+}
+
+proof fn picture_stays_right(job: Job, rows: Feed, picture: Image) {
+  require job.gives(rows.passed, rows.layout, picture)
+  claim job.gives(rows.added(), rows.layout, picture)
+
+  unfold Job.gives
+  model.later_rows_keep_picture(rows.passed, rows.added(), rows.layout, job.columns(), job.rows())
+}
+
+proof fn pictures_stay_right(pictures: [Image?], jobs: [Job], rows: Feed) {
+  require are_right(pictures, before_batch(jobs, rows))
+  claim every place, found in pictures {
+    if found is some(picture) { jobs[place].gives(rows.added(), rows.layout, picture) }
+  } by {
+    if found is some(finished) { picture_stays_right(jobs[place], rows, finished) }
+  }
 }
