@@ -1,8 +1,8 @@
 // Rules that take several calls to state. Nothing runs this, but `stet prove` proves it.
 
-import ./lanczos { Cut, Cutter, Dimensions, Image, Scaler }
+import ./lanczos { Area, Cut, Cutter, Dimensions, Image, Scaler }
 import ./src/cut { Job }
-import ./src/kernel
+import ./src/kernel { Span }
 import ./src/model
 
 // A Scaler takes each of a picture's rows, and then gives just what `scale` does. So all that's
@@ -85,4 +85,101 @@ pub fn is_same_as_copying_out(scan: Image, wanted: Cut, stamp: Image) -> Bool {
   }
 
   found == wanted.turn.apply(scaled)
+}
+
+// A turned cut is the unturned one, turned.
+pub fn is_scaled_and_then_turned(scan: Image, wanted: Cut) -> Bool {
+  proved require wanted.area.is_inside(scan.dimensions)
+  claim succeeds and result
+
+  found = lanczos.cut_up(scan, [wanted])[0]
+  upright = Cut { ..wanted, turn: :unturned, size: :exactly(wanted.turn.sides(found.dimensions)) }
+  unturned = lanczos.cut_up(scan, [upright])[0]
+  proof {
+    job = Job(wanted, scan.dimensions)
+    prove Job(upright, scan.dimensions) == Job { ..job, turn: :unturned }
+    cut.unturned_is_model(Job { ..job, turn: :unturned }, scan.rows(), scan.layout, unturned)
+    prove job.gives(scan.rows(), scan.layout, found)
+    unfold Job.gives
+  }
+
+  found == wanted.turn.apply(unturned)
+}
+
+// Scaling the whole scan is a cut in place, so it has no seam with the others either.
+pub fn is_scaling_a_cut(scan: Image, target: Dimensions) -> Bool {
+  claim succeeds and result
+
+  area = Area(0, 0, scan.dimensions.width, scan.dimensions.height)
+  wanted = Cut { area, size: :exactly(target), edges: :in_place }
+  found = lanczos.cut_up(scan, [wanted])[0]
+  proof cut.unturned_is_model(Job(wanted, scan.dimensions), scan.rows(), scan.layout, found)
+  found == lanczos.scale(scan, target)
+}
+
+// The pixel at (x, y) of an unturned cut in place, whose area and size the two spans give.
+pub data Pixel { across: Span, down: Span, x: Size, y: Size }
+  where x < across.target and y < down.target
+
+spec fn Pixel.is_of(self, scan: Image) -> Bool {
+  @across.size == scan.dimensions.width and @down.size == scan.dimensions.height
+}
+
+// Two cuts in place have the same bytes in any pixel that they share.
+pub fn has_no_seam(scan: Image, a: Pixel, b: Pixel, channel: Size) -> Bool {
+  proved require a.is_of(scan) and b.is_of(scan) and channel < scan.layout.channels
+  proved require kernel.line_up(a.across, a.x, b.across, b.x)
+  proved require kernel.line_up(a.down, a.y, b.down, b.y)
+  claim succeeds and result
+
+  (first, second) = (a.level(scan, channel), b.level(scan, channel))
+  proof {
+    kernel.lined_up_kernels_match(a.across, a.x, b.across, b.x)
+    kernel.lined_up_kernels_match(a.down, a.y, b.down, b.y)
+    model.same_kernels_give_same_level(
+      scan.rows(),
+      scan.layout,
+      kernel.in_place(a.down)[a.y],
+      kernel.in_place(a.across),
+      a.x,
+      kernel.in_place(b.across),
+      b.x,
+      channel,
+    )
+  }
+
+  first == second
+}
+
+// Makes the pixel's cut, and reads one of the pixel's levels.
+fn Pixel.level(self, scan: Image, channel: Size) -> u8 {
+  spec columns = kernel.in_place(@across)
+  spec rows = kernel.in_place(@down)
+
+  proved require @is_of(scan) and channel < scan.layout.channels
+  claim kernel.in_place(@across) returns _ and kernel.in_place(@down) returns _
+  claim succeeds
+    and result == model.level(
+      scan.rows(),
+      scan.layout,
+      columns,
+      rows[@y],
+      @x * scan.layout.channels + channel,
+    )
+
+  wanted = Cut {
+    area: Area(@across.start, @down.start, @across.length, @down.length),
+    size: :exactly(Dimensions { width: @across.target, height: @down.target }),
+    edges: :in_place,
+  }
+
+  picture = lanczos.cut_up(scan, [wanted])[0]
+  proof {
+    job = Job { across: @across, down: @down, turn: :unturned, edges: :in_place }
+    prove job == Job(wanted, scan.dimensions)
+    cut.unturned_is_model(job, scan.rows(), scan.layout, picture)
+    model.picture_has_row(picture.pixels, scan.rows(), scan.layout, columns, rows, @y)
+  }
+
+  picture.row(@y)[@x * scan.layout.channels + channel]
 }

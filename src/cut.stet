@@ -156,6 +156,19 @@ pub spec fn Job.gives(self, source: [List<u8>], layout: Layout, picture: Image) 
       == @turn.levels(model.picture(source, layout, @columns(), @rows()), @target(), layout)
 }
 
+pub proof fn unturned_is_model(job: Job, source: [List<u8>], layout: Layout, picture: Image) {
+  require job.turn == :unturned, job.gives(source, layout, picture)
+  claim job.columns() returns _ and job.rows() returns _
+  claim picture.pixels == model.picture(source, layout, job.columns(), job.rows())
+
+  unfold Job.gives
+  turn.unturned_is_same(
+    model.picture(source, layout, job.columns(), job.rows()),
+    job.target(),
+    layout,
+  )
+}
+
 // Makes the finished picture from the scaled pixels.
 pub fn Job.finish(self, layout: Layout, take pixels: List<u8>) -> Image {
   claim result.dimensions == @turn.sides(@target()) and result.layout == layout

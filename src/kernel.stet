@@ -1,5 +1,7 @@
 // Works out the integer Lanczos weights that make each output column or row from the source's.
 
+part proofs/kernel
+
 import math { pi }
 import parallel
 
@@ -47,6 +49,25 @@ pub fn reach(kernels: [Kernel]) -> Int { kernels[kernels.size - 1].end() - kerne
 // The `length` pixels from `start` on an axis of `size`, which are to be scaled to `target` pixels.
 pub data Span { size: Side, start: Size, length: Side, target: Side } where start + length <= size
 
+// The spans have the same ratio, and output pixel `i` of one starts where `j` of the other does.
+pub spec fn line_up(a: Span, i: Int, b: Span, j: Int) -> Bool {
+  a.length * b.target == b.length * a.target
+    and (a.start * a.target + i * a.length) * b.target
+      == (b.start * b.target + j * b.length) * a.target
+}
+
+data Ratio { source: Side, target: Side }
+
+// It's in lowest terms, so that pixels that line up get their weights from the very same numbers.
+// No rounding in the floats can then leave a seam between two spans.
+fn Span.ratio(self) -> Ratio {
+  claim never panics
+  claim @length * result.target == result.source * @target
+
+  common = @length.gcd(@target)
+  Ratio { source: @length / common, target: @target / common }
+}
+
 // Returns a kernel for each of `target` pixels.
 pub fn for_axis(source: Side, target: Side) -> List<Kernel> {
   claim result.size == target and in_order(result)
@@ -82,21 +103,37 @@ pub fn in_place(span: Span) -> List<Kernel> {
   claim result.size == span.target and in_order(result)
   claim every each_kernel in result { each_kernel.end() <= span.size }
   claim every position in 0..span.target { result[position] == for_pixel(span, position) }
+  claim if span.length == span.size { result[span.target - 1].end() == span.size }
+
+  ratio = span.ratio()
 
   // A short span takes less time than waking the other cores would.
   if max(span.length, span.target) < 256 {
-    return List.filled_by(span.target, position => for_pixel(span, position))
+    return List.filled_by(span.target, position => at_ratio(span, ratio, position))
   }
 
-  parallel.filled_by(span.target, position => for_pixel(span, position))
+  parallel.filled_by(span.target, position => at_ratio(span, ratio, position))
 }
 
 // Returns one of `in_place`'s kernels.
 pub fn for_pixel(span: Span, position: Int) -> Kernel {
   require 0 <= position < span.target
 
-  center = 2 * span.start * span.target + (2 * position + 1) * span.length
-  centered_at(center, span.length, span.target, span.size)
+  at_ratio(span, span.ratio(), position)
+}
+
+fn at_ratio(span: Span, ratio: Ratio, position: Int) -> Kernel {
+  require 0 <= position < span.target
+  claim if ratio == span.ratio() and span.length == span.size and position == span.target - 1 {
+    result.end() == span.size
+  }
+
+  center = 2 * (span.start * ratio.target + position * ratio.source) + ratio.source
+  prove if ratio == span.ratio() and span.length == span.size and position == span.target - 1 {
+    center == 2 * span.size * ratio.target - ratio.source
+  }
+
+  centered_at(center, ratio.source, ratio.target, span.size)
 }
 
 const piece_size = 1024

@@ -46,6 +46,11 @@ pub spec fn Turn.levels(self, pixels: [u8], before: Dimensions, layout: Layout) 
     .map(at => @level(pixels, before, layout.channels, at / row_size, at % row_size))
 }
 
+pub proof fn unturned_is_same(pixels: [u8], sides: Dimensions, layout: Layout) {
+  require pixels.size == sides.width * layout.channels * sides.height
+  claim Turn.unturned.levels(pixels, sides, layout) == pixels
+}
+
 pub fn Turn.apply(self, take picture: Image) -> Image {
   claim result.dimensions == @sides(old picture.dimensions) and result.layout == old picture.layout
   claim result.pixels == @levels(old picture.pixels, old picture.dimensions, old picture.layout)

@@ -102,3 +102,27 @@ proof fn same_lights_give_same_sum(a: Kernel, a_lights: [Int], b: Kernel, b_ligh
   require every at in 0..a.weights.size { a_lights[a.first + at] == b_lights[b.first + at] }
   claim filtered(a, a_lights) == filtered(b, b_lights)
 }
+
+// Two pictures agree in a pixel that has the same two kernels in both.
+pub proof fn same_kernels_give_same_level(
+  source: [List<u8>],
+  layout: Layout,
+  down: Kernel,
+  columns: [Kernel],
+  x: Int,
+  other_columns: [Kernel],
+  other_x: Int,
+  channel: Int,
+) {
+  spec at = x * layout.channels + channel
+  spec other_at = other_x * layout.channels + channel
+
+  require 0 <= x < columns.size, 0 <= other_x < other_columns.size, 0 <= channel < layout.channels
+  require columns[x] == other_columns[other_x]
+
+  claim level(source, layout, columns, down, at)
+    == level(source, layout, other_columns, down, other_at)
+
+  prove column_lights(source, layout, columns, at)
+    == column_lights(source, layout, other_columns, other_at)
+}
