@@ -134,6 +134,7 @@ pub fn has_no_seam(scan: Image, a: Pixel, b: Pixel, channel: Size) -> Bool {
 
   (first, second) = (a.level(scan, channel), b.level(scan, channel))
   proof {
+    // The two pixels have the same kernel across, and the same kernel down.
     kernel.lined_up_kernels_match(a.across, a.x, b.across, b.x)
     kernel.lined_up_kernels_match(a.down, a.y, b.down, b.y)
     model.same_kernels_give_same_level(
@@ -176,7 +177,6 @@ fn Pixel.level(self, scan: Image, channel: Size) -> u8 {
   picture = lanczos.cut_up(scan, [wanted])[0]
   proof {
     job = Job { across: @across, down: @down, turn: :unturned, edges: :in_place }
-    prove job == Job(wanted, scan.dimensions)
     cut.unturned_is_model(job, scan.rows(), scan.layout, picture)
     model.picture_has_row(picture.pixels, scan.rows(), scan.layout, columns, rows, @y)
   }

@@ -161,7 +161,6 @@ pub proof fn unturned_is_model(job: Job, source: [List<u8>], layout: Layout, pic
   claim job.columns() returns _ and job.rows() returns _
   claim picture.pixels == model.picture(source, layout, job.columns(), job.rows())
 
-  unfold Job.gives
   turn.unturned_is_same(
     model.picture(source, layout, job.columns(), job.rows()),
     job.target(),

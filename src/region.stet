@@ -76,7 +76,6 @@ fn most_unfinished(rows: [Kernel], start: Size) -> Size {
     while started < rows.size and rows[started].first < top { started += 1 }
     while rows[finished].end() <= top { finished += 1 }
     most = max(most, started - finished)
-    prove has_room_at(rows, top, most)
     top += block_rows
   }
 

@@ -104,8 +104,6 @@ fn gather_row<channels>(from: [u8], walk: Walk, y: Int, edit row: [u8]) {
   claim every at in 0..row.size { row[at] == walk.level(from, channels, y, at) }
 
   for x in 0..row.size / channels {
-    invariant every done in 0..x * channels { row[done] == walk.level(from, channels, y, done) }
-
     at = (walk.start + x * walk.across + y * walk.down) * channels
     for channel in 0..channels { row[x * channels + channel] = from[at + channel] }
   }

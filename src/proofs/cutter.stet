@@ -66,7 +66,6 @@ proof fn picture_stays_right(job: Job, rows: Feed, picture: Image) {
   require job.gives(rows.passed, rows.layout, picture)
   claim job.gives(rows.added(), rows.layout, picture)
 
-  unfold Job.gives
   model.later_rows_keep_picture(rows.passed, rows.added(), rows.layout, job.columns(), job.rows())
 }
 

@@ -16,12 +16,6 @@ proof fn centers_match(a: Span, i: Int, b: Span, j: Int, ratio: Ratio) {
   require a.length * ratio.target == ratio.source * a.target
   require b.length * ratio.target == ratio.source * b.target
   claim a.start * ratio.target + i * ratio.source == b.start * ratio.target + j * ratio.source
-
-  (first, second) =
-    (a.start * ratio.target + i * ratio.source, b.start * ratio.target + j * ratio.source)
-  prove first * a.target == (a.start * a.target + i * a.length) * ratio.target
-  prove second * b.target == (b.start * b.target + j * b.length) * ratio.target
-  factor_cancels(first, second, a.target * b.target)
 }
 
 proof fn ratios_match(a: Span, b: Span) {
@@ -31,8 +25,6 @@ proof fn ratios_match(a: Span, b: Span) {
   (a_common, b_common) = (a.length.gcd(a.target), b.length.gcd(b.target))
   gcd_scales(a.length, a.target, b.target)
   gcd_scales(b.length, b.target, a.target)
-  prove a_common * b.target == b_common * a.target
-  prove a.target == a.ratio().target * a_common and b.target == b.ratio().target * b_common
   factor_cancels(a.ratio().target, b.ratio().target, a_common * b_common)
   factor_cancels(a.ratio().source, b.ratio().source, a.target * b.target)
 }
@@ -41,15 +33,10 @@ proof fn gcd_scales(a: Side, b: Side, factor: Side) {
   claim (a * factor).gcd(b * factor) == a.gcd(b) * factor
 
   (small, large) = (a.gcd(b), (a * factor).gcd(b * factor))
-  multiple_scales(a, small, factor)
-  multiple_scales(b, small, factor)
-  prove large % (small * factor) == 0
   times = large / (small * factor)
   prove times >= 1 and large == small * times * factor
   multiple_scales(a, small * times, factor)
   multiple_scales(b, small * times, factor)
-  prove small % (small * times) == 0
-  prove times == 1
 }
 
 proof fn multiple_scales(number: Int, divisor: Int, factor: Int) {
