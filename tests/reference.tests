@@ -49,12 +49,8 @@ pub fn level_of(light: F64) -> F64 {
 
 pub data Tap { pixel: Int, weight: F64 }
 
-pub fn taps(source: Int, target: Int, position: Int) -> List<Tap> {
-  taps_in_place(source, 0, source, target, position)
-}
-
 // The taps for `source` pixels from `start`, on an axis of `size`.
-fn taps_in_place(size: Int, start: Int, source: Int, target: Int, position: Int) -> List<Tap> {
+pub fn taps_in_place(size: Int, start: Int, source: Int, target: Int, position: Int) -> List<Tap> {
   reduction = F64(source) / F64(target)
   widening = max(reduction, 1.0)
   center = (F64(position) + 0.5) * reduction

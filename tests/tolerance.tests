@@ -2,7 +2,7 @@
 // can't see how far they can add up.
 
 import lanczos { Dimensions }
-import ../src/kernel { Kernel, max_side, one }
+import ../src/kernel { Kernel, Side, Span, max_side, one }
 import ../src/light { from_level, to_level, white }
 import ./pictures { painted, white_if }
 import ./reference { level_of, light_of }
@@ -18,9 +18,9 @@ table stated_tolerance(reduction: Int) -> F64 {
 data Weight { exact: F64, error: F64 }
 
 // Compares the kernel at `position` with the reference's, for each pixel that it reads.
-fn compared(found: Kernel, source: Int, target: Int, position: Int) -> List<Weight> {
+fn compared(found: Kernel, span: Span, position: Int) -> List<Weight> {
   var exact = List.filled(found.weights.size, 0.0)
-  for tap in reference.taps(source, target, position) {
+  for tap in reference.taps_in_place(span.size, span.start, span.length, span.target, position) {
     // In floats, the reference can reach a pixel at the very end of the curve, where it's zero.
     if tap.weight.abs() > 1e-20 { exact[tap.pixel - found.first] = tap.weight }
   }
@@ -34,10 +34,18 @@ fn compared(found: Kernel, source: Int, target: Int, position: Int) -> List<Weig
 // results can be, and `drift` is how far one of them can be from the reference's.
 data Axis { reduction: Int, gain: F64 = 0.0, drift: F64 = 0.0 }
 
-fn Axis.new(source: Int, target: Int) -> Axis {
-  var axis = Axis { reduction: source.ceil_div(target) }
-  for position, found in kernel.for_axis(source, target) {
-    weights = compared(found, source, target, position)
+fn all_of(source: Side, target: Side) -> Span {
+  Span { size: source, start: 0, length: source, target }
+}
+
+fn Axis.new(source: Side, target: Side) -> Axis {
+  Axis.of(kernel.for_axis(source, target), all_of(source, target))
+}
+
+fn Axis.of(kernels: [Kernel], span: Span) -> Axis {
+  var axis = Axis { reduction: span.length.ceil_div(span.target) }
+  for position, found in kernels {
+    weights = compared(found, span, position)
 
     // README.md's figures rest on this. The thousandth is for the floats' own error.
     expect weights.all(weight => weight.error.abs() * F64(one) < 1.001)
@@ -84,6 +92,12 @@ test "no picture of ordinary sizes can miss the tolerance" (
   expect_within_tolerance(Axis(widths.0, widths.1), Axis(heights.0, heights.1))
 }
 
+test "nor can a cut in place" (before: u8, length: Length, after: u16, target: Length) {
+  span = Span { size: before + length + after, start: before, length, target }
+  axis = Axis.of(kernel.in_place(span), span)
+  expect_within_tolerance(axis, each(axis, Axis(6, 7)))
+}
+
 test "nor can one at a great reduction, across, down or both" {
   set_time_limit(120s)
 
@@ -121,8 +135,8 @@ fn worst_row(weights: [Weight], sign: F64, most_light: F64) -> Row {
 test "a picture that's drawn against the longest side's rounding is within 1.2 levels" {
   set_time_limit(120s)
   (source, target) = (Dimensions(max_side, 6), Dimensions(5, 7))
-  across = compared(kernel.for_axis(max_side, 5)[2], max_side, 5, 2)
-  down = compared(kernel.for_axis(6, 7)[3], 6, 7, 3)
+  across = compared(kernel.for_axis(max_side, 5)[2], all_of(max_side, 5), 2)
+  down = compared(kernel.for_axis(6, 7)[3], all_of(6, 7), 3)
 
   // The rows that are added come out too bright, and those that are subtracted too dark. Together
   // they're nearly black, where levels are closest.
