@@ -1,5 +1,5 @@
 # lanczos
-Shrinks finely engraved scans, such as stamps, to thumbnails that keep their brightness and don't ripple. It converts pixels to linear light, filters across and then down with integer Lanczos-3 weights, and converts back. It shares a large picture among the cores, and gives the same bytes on any number of them. It uses no files or other ports.
+Shrinks finely engraved scans, such as stamps, to thumbnails that keep their brightness and don't ripple. It converts pixels to linear light, filters across and then down with integer Lanczos-3 weights, and converts back. It can also cut every stamp from an album page in one pass. It shares a large picture among the cores, and gives the same bytes on any number of them. It uses no files or other ports.
 
 ## Using it
 Add this folder to your project with `stet add PATH stamps/lanczos`.
@@ -34,6 +34,57 @@ fn main() {
 | `scaler.add_row(row)` | Takes the next row | `WrongByteCount`, `WrongRowCount` |
 | `scaler.finish()` | Returns the image, once every row has been added | `WrongRowCount` |
 
+Pictures are 8-bit sRGB, in gray or RGB. Convert 16-bit scans, other color profiles and transparency first.
+
+## Cutting up a page
+Give a scan and a list of cuts, and you get a picture for each, in the list's order and the scan's layout. Cuts may overlap, repeat and come in any order.
+
+```stet
+import stamps/lanczos { Area, Cut, Cutter, Dimensions, Image }
+
+fn main() {
+  page = Image(Dimensions(3000, 2000), :rgb, List.filled(3000 * 2000 * 3, u8(200)))
+  frame = Dimensions(150, 150)
+  cuts = [
+    // A stamp, one that's mounted on its side, and a close-up from inside the first.
+    Cut { area: Area(200, 200, 1000, 1200), size: :frame(frame) },
+    Cut { area: Area(1500, 200, 1200, 1000), size: :frame(frame), turn: :quarter },
+    Cut { area: Area(500, 600, 400, 300), size: :exactly(Dimensions(200, 150)), edges: :in_place },
+  ]
+
+  pictures = lanczos.cut_up(page, cuts)
+  for picture in pictures {
+    // 125 by 150, 125 by 150 and 200 by 150
+    Console.print("{picture.dimensions.width} by {picture.dimensions.height}")
+  }
+
+  // Or add each row once, and never hold the page.
+  var cutter = Cutter(page.dimensions, cuts, :rgb)
+  for y in 0..2000 { cutter.add_row(page.row(y)) }
+  Console.print("{cutter.finish() == pictures}")  // true
+}
+```
+
+| A cut's | Is |
+|-|-|
+| `area` | `Area(left, top, width, height)`, in whole pixels from 0 at the scan's top left |
+| `size` | `:exactly(dimensions)`, which may enlarge or stretch, or `:frame(dimensions)`, which fits as `thumbnail` does. Both describe the picture after its turn |
+| `turn` | `:unturned`, the default, or `:quarter`, `:half` or `:three_quarters` clockwise. It only moves the scaled pixels |
+| `edges` | `:alone`, the default, or `:in_place` |
+
+**Choose `:alone` for a whole stamp.** You get the bytes that you would by copying the area out and scaling that, so the page and the neighboring stamps never show. Inside an engraving, it can leave the false border that's described under "Precision and edges".
+
+**Choose `:in_place` for a close-up, or for tiles that have to join.** The filter reads the scan's real pixels around the area, and mirrors only at the scan's own edges, so the area's edges leave no border. Where two such cuts have the same ratios and their pixels line up on the scan, the pixels that they share are the same to the byte. That includes `scale` of the whole scan. Around a whole stamp, it lets the page tint the outer pixels.
+
+| Call | What it does | Fails with |
+|-|-|-|
+| `cut_up(image, cuts)` | Returns a picture for each cut | `BadArea` |
+| `Cutter(scan, cuts, layout)` | Starts to cut up a scan of those dimensions a row at a time | `BadArea` |
+| `cutter.add_row(row)` | Takes the next row, even if no cut needs it | `WrongByteCount`, `WrongRowCount` |
+| `cutter.finish()` | Returns the pictures, once every row has been added | `WrongRowCount` |
+
+An area with a side under 1, or with any part outside the scan, refuses the whole list. `BadArea` has the first such cut's `place` in the list, from 0, its `area`, and the dimensions of the `scan`.
+
 ## The demo
     stet build demo/main.stet -o tmp/demo
     tmp/demo tmp/samples
@@ -41,7 +92,7 @@ fn main() {
 This engraves a stamp and saves it as scan.ppm, with its thumbnail.ppm. Beside them is careless.ppm, made by averaging levels, which is too dark and has ripples in its sky.
 
 ## Precision and edges
-The tolerance is how far a sample can be from the same filter's unrounded result in floating point. It depends on the side that shrinks the most.
+The tolerance is how far a sample can be from the same filter's unrounded result in floating point. It depends on the side that shrinks the most, which for a cut is a side of its area.
 
 | Reduction | Tolerance, in levels of 255 |
 |-|-|
@@ -53,7 +104,7 @@ Rounding to a byte accounts for 0.5. Keeping light in 16 bits adds at most 0.13,
 
 Overshoot is kept between the passes, and clamped once at the end. Past an edge, the picture continues as its mirror image about the last pixel's center. So the scan's outermost pixels count about half as much as the others, and alternate black and white lines stay even right up to the edge.
 
-Other hairlines that reach an edge can leave a pale or dark border in the thumbnail's outer three pixels. For lines along the edge, 3 or 4 pixels apart, the outermost is up to about 12 levels off at 8 to 1, and 4 at 20 to 1. Coarser or slanting lines can leave more. A plain margin as wide as those three pixels avoids it.
+Other hairlines that reach an edge can leave a pale or dark border in the thumbnail's outer three pixels. For lines along the edge, 3 or 4 pixels apart, the outermost is up to about 12 levels off at 8 to 1, and 4 at 20 to 1. Coarser or slanting lines can leave more. A plain margin as wide as those three pixels avoids it, and so does a cut in place that's as far from the scan's edges.
 
 ## Speed and memory
     stet build demo/batch.stet -o tmp/batch
@@ -82,6 +133,16 @@ The weights are all worked out at the start. Those of the pass down take about 2
 
 A program that streams that page to 150 by 112 peaks at 3 MB, and to 1600 by 1200 at 10 MB. `scale` and `thumbnail` read their source in place, and hold the light and a band for each core.
 
+### Cuts
+    stet build demo/album.stet -o tmp/album
+    tmp/album stamps rows
+
+This cuts 24 stamps from that page, each in two sizes. It takes about 30 ms whole or 45 ms by rows, and 110 ms on one core. The page is 144 MB and the pictures total 11 MB, and by rows the program peaks at 23 MB.
+
+A Cutter holds one batch of rows for all of its cuts. From the first batch that a cut reads to the last, it holds the rest of what a Scaler would. Before that it holds about 200 bytes, and afterward those and its picture. A picture is held twice for a moment, while it's turned.
+
+A cut takes time by its own size, and not the page's. 100,000 small ones take 0.1 to 0.2 s, whether the page has 100 rows or a million. Making a tall area much wider is slow, as it is for `scale`.
+
 ## How it works
 Sixteen rows are filtered at once, with each in a lane of a vector.
 
@@ -93,6 +154,9 @@ Sixteen rows are filtered at once, with each in a lane of a vector.
 | down.stet | Adds them to the output rows, and converts those back |
 | region.stet | Runs those for one rectangle of the output, and keeps its band |
 | whole.stet, strips.stet | Give each core some rows of a whole picture's output, or some columns of a streamed one's |
+| feed.stet, scaler.stet | Check and batch the rows of a streamed picture, and pass them to its strips |
+| cut.stet, turn.stet | Check a cut, choose its kernels, and turn its picture |
+| cutter.stet | Gives each cut strips of its own, for just the batches that it reads |
 | model.stet | Says what all of that has to compute, a sample at a time. It's never built |
 | grid.stet, proofs/ | Hold the lemmas, and aren't built either |
 
@@ -109,8 +173,15 @@ For every picture and every size:
 - What the ring and the band rely on: kernels never move backward, tiles come in order, every batch but the last is whole blocks, and a Region is given columns and rows that it's right for. Code that broke one of those wouldn't prove.
 - Filtering a block allocates no memory. The compiler checks that here, but not in a caller's build.
 
+For every scan and every list of cuts (lanczos.stet and proved.stet):
+- **A cut's bytes depend only on the scan and that cut.** They're the model's for its kernels, turned. They're the same whole or by rows, and in any list.
+- **A cut that's alone is its area copied out, scaled and turned,** so nothing outside the area shows.
+- **Cuts in place leave no seam,** with each other or with `scale` of the whole scan.
+- A turned cut is the unturned one, with its pixels moved clockwise. Each picture has the scan's layout and the size that its cut asks for.
+- A list is accepted exactly when every area has a pixel and is inside the scan. A refusal gives the first wrong cut, with the right numbers. A Cutter accepts and refuses rows as a Scaler does.
+
 ### Where the proofs stop
-- **The model takes its weights and its tables of light from the package.** Beyond what's listed above, that they're Lanczos-3's and sRGB's is only tested. So are the tolerance and the brightness, which depend on them.
+- **The model takes its weights and its tables of light from the package.** Beyond what's listed above, that they're Lanczos-3's and sRGB's is only tested. So are the tolerance and the brightness, which depend on them, and how far a cut in place reaches past its area.
 - **The proofs cover calls that return.** The loops that sum in the two passes are proved never to panic. That nothing else panics, and that every call ends, is only tested.
 
 ## What's checked at run time
@@ -125,4 +196,6 @@ The magnitudes of each set of weights are checked to total at most two, as the s
 - A picture that's scaled to its own size comes out unchanged.
 - Shrinking needs at most six rows in the band.
 - A Scaler's memory as a whole doesn't grow with the scan's height, apart from the weights and the result. test/memory.sh compares the peaks of short and tall scans, on Linux.
+- Cuts match the plain filter's bytes, and those in place are within the tolerance. In place, a color comes out exactly where the filter reaches no other.
+- A cut holds a band, and takes time, only in the batches that it reads. test/album.sh checks the time and the peak memory of large pages, on Linux.
 - The speed.
