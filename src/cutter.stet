@@ -4,7 +4,6 @@
 part proofs/cutter
 
 import ./cut { BadArea, Cut, Job }
-import ./decode { block_rows }
 import ./feed { Feed, WrongRowCount }
 import ./image { Dimensions, Image, Layout, WrongByteCount }
 import ./model
