@@ -1,13 +1,13 @@
 # Notes
 
 ## Open questions
-None.
+- Should a reduced cut that's alone take in pixels past its area? The ticket for reductions has a cut take them in to make up its last pixel, and doesn't mention edges there, but rule 9 forbids that when it's alone. Rule 9 is kept, so a side that isn't a multiple of the reduction is spread evenly, and is off the scale by less than one output pixel. The other choice is an exact scale, with the page showing on a stamp's right and bottom.
 
 ## Rules that must always hold
 1. A flat color comes out exactly the same at any size, right up to the edges, since every set of weights sums to exactly one. In a cut, it does so wherever all that the filter reaches is that color.
 2. Fine black and white lines shrink to the gray that gives off the same light, and not to a darker or a rippling one. The outer three pixels may differ, as README.md says.
 3. Overshoot stops at black or white. It never wraps around.
-4. No sample is farther from what the same filter gives in floating point than README.md's tolerance. That's 0.75 of a level in 255, for reductions of up to 4,000 to 1. A cut goes by its area's reduction.
+4. No sample is farther from what the same filter gives in floating point than README.md's tolerance. That's 0.75 of a level in 255, for reductions of up to 4,000 to 1. A cut goes by the reduction of what it takes in.
 5. A scan of a few tens of megapixels takes a few seconds at most to shrink, with only a band of intermediate rows in memory. Of all that a Scaler holds, only the weights and the result grow with the scan's height.
 6. Pixels that don't fit their stated size are refused. They're never padded, cut off or made into a wrong picture.
 7. The result is the same to the byte, whole or by rows, on any processor and any number of cores. A cut's bytes depend only on the scan and that cut, and never on the other cuts.
@@ -16,7 +16,11 @@ None.
 10. A turn only rearranges the scaled picture's pixels. A cut's size describes the picture after its turn.
 11. An area that's empty or partly outside the scan is never trimmed. The first such cut refuses the whole list, before any row is taken.
 12. Cutting by rows holds neither the page nor a whole area, only bands of rows. A cut that the rows haven't reached, or have passed, holds little more than its weights and its result. Filtering a cut takes time by its own size, not the page's.
+13. A reduced picture's dimensions depend only on its area's sides, its reduction and its turn, and never on where it lies in the scan. Each side is the area's divided by the reduction, rounded up, before the turn.
+14. Where both of an area's sides are multiples of the reduction, the bytes are those from asking for the same dimensions exactly.
+15. A reduction is a whole number from 1 to 4,000. Any other is refused, with that number, before any row is taken.
 
 ## Other rules
 - The side of a thumbnail that doesn't fill its frame is rounded to the nearest pixel, and is never less than one, however thin the scan is.
 - A picture that's scaled to its own size comes out unchanged.
+- A reduced cut in place takes in the columns on its right and the rows below that make up its last pixels, as many as the scan has. Its bytes are those of an exact cut of what it took in, and its ratios in rule 8 and its size in rule 12 are that cut's.
