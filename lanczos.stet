@@ -30,12 +30,14 @@ pub type Scaler = scaler.Scaler
 pub type Cut = cut.Cut
 pub type Area = cut.Area
 pub type CutSize = cut.CutSize
+pub type Reduction = cut.Reduction
 pub type Turn = turn.Turn
 pub type Edges = cut.Edges
 pub type Cutter = cutter.Cutter
 
 pub type BadArea = cut.BadArea
 pub type BadDimensions = image.BadDimensions
+pub type BadReduction = cut.BadReduction
 pub type WrongByteCount = image.WrongByteCount
 pub type WrongRowCount = feed.WrongRowCount
 

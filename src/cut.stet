@@ -17,6 +17,26 @@ pub spec fn Area.is_inside(self, scan: Dimensions) -> Bool {
   0 <= @left < @left + @width <= scan.width and 0 <= @top < @top + @height <= scan.height
 }
 
+const max_reduction = 4000
+
+// Each output pixel lies over `factor` by `factor` of the scan's.
+pub data Reduction { factor: Int } where 1 <= factor <= max_reduction
+
+pub data BadReduction { factor: Int }
+
+BadReduction is Shown {
+  fn text(self) -> Text { "a reduction has to be 1 to {max_reduction}, not {@factor}" }
+}
+
+pub fn Reduction.new(factor: Int) -> Reduction fails BadReduction {
+  claim succeeds == (1 <= factor <= 4000)
+  claim if succeeds { result.factor == factor }
+  claim if fails BadReduction(bad) { bad.factor == factor }
+
+  if not (1 <= factor <= max_reduction) { fail BadReduction { factor } }
+  Reduction { factor }
+}
+
 // The size of the finished picture, after its turn. Exact dimensions may enlarge or stretch the
 // area, and a frame is fitted as a thumbnail's is.
 pub type CutSize = exactly(Dimensions) | frame(Dimensions)
