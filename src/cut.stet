@@ -37,9 +37,14 @@ pub fn Reduction.new(factor: Int) -> Reduction fails BadReduction {
   Reduction { factor }
 }
 
+// Divides each side, and rounds up.
+fn Reduction.apply(self, sides: Dimensions) -> Dimensions {
+  Dimensions { width: sides.width.ceil_div(@factor), height: sides.height.ceil_div(@factor) }
+}
+
 // The size of the finished picture, after its turn. Exact dimensions may enlarge or stretch the
-// area, and a frame is fitted as a thumbnail's is.
-pub type CutSize = exactly(Dimensions) | frame(Dimensions)
+// area, a frame is fitted as a thumbnail's is, and a reduction shows any area at the same scale.
+pub type CutSize = exactly(Dimensions) | frame(Dimensions) | reduced(Reduction)
 
 // Alone, an area is scaled as if it had been copied out. In place, the filter reads the scan's
 // pixels around it too.
@@ -59,7 +64,13 @@ pub spec fn Cut.is_sized(self, found: Dimensions) -> Bool {
   match @size {
     :exactly(dimensions) => found == dimensions
     :frame(frame) => found == shape.fit_within(frame)
+    :reduced(reduction) => is_rounded_up(found.width, shape.width, reduction.factor)
+      and is_rounded_up(found.height, shape.height, reduction.factor)
   }
+}
+
+spec fn is_rounded_up(side: Int, top: Int, bottom: Int) -> Bool {
+  (side - 1) * bottom < top <= side * bottom
 }
 
 // The cut at `place` in the list has an area that's empty, or isn't all inside the scan.
@@ -119,18 +130,34 @@ pub fn Job.new(wanted: Cut, scan: Dimensions) -> Job {
   claim result.is_for(scan) and wanted.is_sized(result.turn.sides(result.target()))
 
   Area { left, top, width, height } = wanted.area
+  shape = wanted.turn.sides(Dimensions { width, height })
   finished = match wanted.size {
     :exactly(dimensions) => dimensions
-    :frame(frame) => wanted.turn.sides(Dimensions { width, height }).fit_within(frame)
+    :frame(frame) => shape.fit_within(frame)
+    :reduced(reduction) => reduction.apply(shape)
   }
 
-  target = wanted.turn.sides(finished)
+  (taken, target) = (wanted.taken_in(scan), wanted.turn.sides(finished))
   Job {
-    across: Span { size: scan.width, start: left, length: width, target: target.width },
-    down: Span { size: scan.height, start: top, length: height, target: target.height },
+    across: Span { size: scan.width, start: left, length: taken.width, target: target.width },
+    down: Span { size: scan.height, start: top, length: taken.height, target: target.height },
     turn: wanted.turn,
     edges: wanted.edges,
   }
+}
+
+// Returns the part of the scan that the picture lies over. A reduced cut in place makes up its last
+// pixels with what the scan has past its area. One that's alone can't, since that would show.
+fn Cut.taken_in(self, scan: Dimensions) -> Area {
+  if @size is :reduced(reduction) and @edges == :in_place {
+    return Area {
+      ..@area,
+      width: min(@area.width.round_up(reduction.factor), scan.width - @area.left),
+      height: min(@area.height.round_up(reduction.factor), scan.height - @area.top),
+    }
+  }
+
+  @area
 }
 
 pub spec fn Job.is_for(self, scan: Dimensions) -> Bool {

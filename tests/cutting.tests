@@ -1,9 +1,13 @@
 // Helpers for the tests of cuts.
 
-import lanczos { Area, BadArea, Cut, Cutter, Dimensions, Edges, Image, Side }
+import lanczos { Area, BadArea, Cut, Cutter, Dimensions, Edges, Image, Reduction, Side }
 
 pub fn exactly(area: Area, width: Side, height: Side, edges: Edges = :alone) -> Cut {
   Cut { area, size: :exactly(Dimensions { width, height }), edges }
+}
+
+pub fn reduced(area: Area, factor: Int, edges: Edges = :alone) -> Cut {
+  Cut { area, size: :reduced(Reduction(factor)), edges }
 }
 
 // Cuts up the scan both whole and by rows, which have to agree.

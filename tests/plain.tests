@@ -2,7 +2,7 @@
 // it arranges its work. They share only the tables of light, and mustn't share more, or one slip
 // would change both.
 
-import lanczos { Area, Cut, Dimensions, Image }
+import lanczos { Area, Cut, Dimensions, Image, Reduction }
 import math { pi }
 import ../src/light
 import ./pictures { copied, turned }
@@ -19,18 +19,33 @@ pub fn scale(source: Image, target: Dimensions) -> List<u8> {
 pub fn cut(scan: Image, wanted: Cut) -> Image {
   quarters = Int(wanted.turn)
   stamp = copied(scan, wanted.area)
+  shape = turned(stamp, quarters).dimensions
   finished = match wanted.size {
     :exactly(dimensions) => dimensions
-    :frame(frame) => turned(stamp, quarters).dimensions.fit_within(frame)
+    :frame(frame) => shape.fit_within(frame)
+    :reduced(Reduction { factor }) => {
+      Dimensions((shape.width + factor - 1) / factor, (shape.height + factor - 1) / factor)
+    }
   }
 
   target = if quarters % 2 == 0 { finished } else { Dimensions(finished.height, finished.width) }
   levels = match wanted.edges {
     :alone => scale(stamp, target)
-    :in_place => scale_in_place(scan, wanted.area, target)
+    :in_place => scale_in_place(scan, taken_in(wanted, scan.dimensions), target)
   }
 
   turned(Image(target, scan.layout, levels), quarters)
+}
+
+// A reduced cut takes in a column or a row at a time, until its last pixel is whole or the scan
+// ends.
+fn taken_in(wanted: Cut, scan: Dimensions) -> Area {
+  :reduced(Reduction { factor }) = wanted.size else return wanted.area
+
+  var area = wanted.area
+  while area.width % factor != 0 and area.left + area.width < scan.width { area.width += 1 }
+  while area.height % factor != 0 and area.top + area.height < scan.height { area.height += 1 }
+  area
 }
 
 fn scale_in_place(source: Image, area: Area, target: Dimensions) -> List<u8> {

@@ -1,6 +1,8 @@
 // The cases that the owner gave for reductions, and those at their limits.
 
-import lanczos { BadReduction, Reduction }
+import lanczos { Area, BadReduction, Cut, Dimensions, Edges, Image, Reduction }
+import ./cutting { cut_one, cut_up, exactly, expect_near, expect_refused, reduced }
+import ./pictures { copied, flat, noisy, painted, turned }
 
 test "a reduction is from 1 to 4,000" {
   factor = each(1, 8, 4000)
@@ -13,3 +15,74 @@ test "any other number is refused, and the refusal gives it" {
 }
 
 expect "{BadReduction { factor: 4001 }}" == "a reduction has to be 1 to 4000, not 4001"
+
+test "two stamps come out at one scale, in a list with the other kinds of size" {
+  set_time_limit(120s)
+  scan = noisy(Dimensions(4000, 2000), :rgb, :any_level, 1)
+  (narrow, wide) = (Area(200, 200, 1000, 1200), Area(1500, 200, 2000, 1200))
+  found = cut_up(scan, [
+    reduced(narrow, 8),
+    reduced(wide, 8),
+    Cut { ..reduced(wide, 8), turn: :quarter },
+    exactly(narrow, 125, 150),
+    exactly(wide, 250, 150),
+    Cut { ..exactly(wide, 150, 250), turn: :quarter },
+    Cut { area: wide, size: :frame(Dimensions(150, 150)) },
+  ])
+
+  expect found[..3].map(picture => picture.dimensions)
+    == [Dimensions(125, 150), Dimensions(250, 150), Dimensions(150, 250)]
+  expect found[..3] == found[3..6]
+  expect found[6].dimensions == Dimensions(150, 90)
+}
+
+test "a reduction of 1 copies the area" {
+  scan = Image(Dimensions(4, 3), :gray, [10, 20, 30, 40, 50, 60, 70, 80, 90, 100, 110, 120])
+  expect cut_one(scan, reduced(Area(1, 1, 3, 2), 1, each(Edges.all)))
+    == Image(Dimensions(3, 2), :gray, [60, 70, 80, 100, 110, 120])
+}
+
+fn one_row() -> Image {
+  Image(Dimensions(12, 1), :gray, [0, 255, 0, 0, 255, 255, 40, 200, 90, 255, 0, 128])
+}
+
+test "in place, a cut takes in the columns that make up its last pixel" {
+  found = cut_one(one_row(), reduced(Area(1, 0, 7, 1), 3, :in_place))
+  expect_near(found.pixels, [169.62, 202.09, 169.77])
+  expect found == cut_one(one_row(), exactly(Area(1, 0, 9, 1), 3, 1, :in_place))
+}
+
+test "or as many as the scan has" {
+  found = cut_one(one_row(), reduced(Area(4, 0, 7, 1), 3, :in_place))
+  expect_near(found.pixels, [209.60, 172.05, 146.34])
+  expect found == cut_one(one_row(), exactly(Area(4, 0, 8, 1), 3, 1, :in_place))
+}
+
+test "alone, it takes in nothing, so the page never shows" {
+  scan = painted(Dimensions(30, 30), :gray, (x, y, _) => {
+    if 5 <= x < 18 and 5 <= y < 14 { 200 } else { 0 }
+  })
+
+  stamp = Area(5, 5, 13, 9)
+  expect cut_up(scan, [reduced(stamp, 4), reduced(stamp, 4000)])
+    == [flat(Dimensions(4, 3), :gray, [200]), flat(Dimensions(1, 1), :gray, [200])]
+}
+
+test "a reduced cut in place has the bytes of that part of the scaled scan" {
+  scan = noisy(Dimensions(100, 60), :rgb, :any_level, 2)
+  piece = copied(lanczos.scale(scan, Dimensions(25, 15)), Area(2, 1, 11, 6))
+  upright = reduced(Area(8, 4, 41, 22), 4, :in_place)
+  expect cut_up(scan, [upright, Cut { ..upright, turn: :quarter }]) == [piece, turned(piece, 1)]
+}
+
+test "the whole scan is spread evenly over its pixels" {
+  scan = noisy(Dimensions(100, 60), :rgb, :any_level, 2)
+  (factor, target) = each((7, Dimensions(15, 9)), (4000, Dimensions(1, 1)))
+  expect cut_one(scan, reduced(Area(0, 0, 100, 60), factor, :in_place))
+    == lanczos.scale(scan, target)
+}
+
+test "a reduced area that's empty or partly outside the scan is refused, and not trimmed" {
+  area = each(Area(91, 50, 10, 10), Area(5, 5, 0, 5), Area(5, 5, 5, Int.max_value()))
+  expect_refused(flat(Dimensions(100, 60), :gray, [7]), [reduced(area, 4, each(Edges.all))], 0)
+}
