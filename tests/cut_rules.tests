@@ -1,8 +1,8 @@
 // Tries the rules for cuts on generated scans and lists.
 
-import lanczos { Area, Cut, Dimensions, Edges, Image, Layout, Turn }
+import lanczos { Area, Cut, Dimensions, Edges, Image, Layout, Reduction, Turn }
 import random { Rng }
-import ./cutting { cut_one, cut_up, exactly, expect_near }
+import ./cutting { cut_one, cut_up, exactly, expect_near, reduced }
 import ./pictures { Noise, Small, copied, flat, noisy, painted, turned }
 import ./plain
 import ./reference
@@ -20,7 +20,11 @@ fn any_cut(edit rng: Rng, scan: Dimensions) -> Cut {
   size = any_dimensions(edit rng, 40)
   Cut {
     area: any_area(edit rng, scan),
-    size: if rng.below(2) == 0 { :exactly(size) } else { :frame(size) },
+    size: match rng.below(3) {
+      0 => :exactly(size)
+      1 => :frame(size)
+      else => :reduced(Reduction(1 + rng.below(12)))
+    },
     turn: Turn.all[rng.below(4)],
     edges: Edges.all[rng.below(2)],
   }
@@ -115,4 +119,25 @@ test "in place, a color comes out exactly where the filter reaches no other" (co
 
   expect cut_one(scan, exactly(Area(15, 15, 20, 20), 5, 5, :in_place))
     == flat(Dimensions(5, 5), :rgb, color)
+}
+
+test "a reduced picture's dimensions are the same wherever its area lies" {
+  scan = flat(Dimensions(11, 9), :gray, [7])
+  (turn, edges) = (each(Turn.all), each(Edges.all))
+  cuts = List.filled_by(25, n => Cut { ..reduced(Area(n % 5, n / 5, 7, 5), 3, edges), turn })
+  expected = if turn.is_sideways { Dimensions(2, 3) } else { Dimensions(3, 2) }
+  expect cut_up(scan, cuts).all(picture => picture.dimensions == expected)
+}
+
+test "the greatest reduction matches the reference, whether or not the scan has enough" {
+  (size, area, taken) = each(
+    (Dimensions(40_000, 1), Area(9001, 0, 8001, 1), Area(9001, 0, 12_000, 1)),
+    (Dimensions(1, 40_000), Area(0, 21_000, 1, 1), Area(0, 21_000, 1, 4000)),
+    (Dimensions(1, 40_000), Area(0, 31_000, 1, 8001), Area(0, 31_000, 1, 9000)),
+  )
+
+  scan = noisy(size, :gray, each(Noise.all), 1)
+  found = cut_one(scan, reduced(area, 4000, :in_place))
+  target = Dimensions(area.width.ceil_div(4000), area.height.ceil_div(4000))
+  expect_near(found.pixels, reference.scale_in_place(scan, taken, target))
 }
