@@ -2,12 +2,13 @@
 // their checksum, the milliseconds taken and the most bytes that the program held. It needs Linux.
 
 import crc
-import lanczos { Area, Cut, Cutter, Dimensions, Edges, Image, Turn }
+import lanczos { Area, Cut, Cutter, Dimensions, Edges, Image, Reduction, Turn }
 import ./peak { peak_bytes }
 
 table Page  | width: Int | height: Int {
   stamps    | 8000       | 6000
   close_ups | 8000       | 6000
+  one_scale | 8000       | 6000
   sideways  | 8000       | 6000
   crowded   | 100        | 100
   tallest   | 100        | 1_048_576
@@ -21,7 +22,7 @@ fn main() -> u8 {
     return 0
   }
 
-  Log.line("usage: album stamps|close_ups|sideways|crowded|tallest|widest whole|rows")
+  Log.line("usage: album stamps|close_ups|one_scale|sideways|crowded|tallest|widest whole|rows")
   2
 }
 
@@ -54,6 +55,7 @@ fn Page.cuts(self) -> List<Cut> {
   match self {
     :stamps => stamps()
     :close_ups => varied(stamps())
+    :one_scale => varied(stamps().map(stamp => Cut { ..stamp, size: :reduced(Reduction(7)) }))
     :sideways => {
       [
         Cut {

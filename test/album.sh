@@ -28,6 +28,7 @@ expect_page() {
 
 expect_page stamps 48 10940400 40     # The page is 144 MB.
 expect_page close_ups 48 10940400 40
+expect_page one_scale 48 3541824 40   # Each picture is 143 by 172, before its turn.
 expect_page sideways 1 144000000 330  # A picture is held twice while it's turned.
 
 # These cuts' bands would take over 600 MB if they were all held at once. On the tallest page, each
