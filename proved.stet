@@ -1,6 +1,6 @@
 // Rules that take several calls to state. Nothing runs this, but `stet prove` proves it.
 
-import ./lanczos { Area, Cut, Cutter, Dimensions, Image, Scaler }
+import ./lanczos { Area, Cut, CutSize, Cutter, Dimensions, Image, Scaler }
 import ./src/cut { Job }
 import ./src/kernel { Span }
 import ./src/model
@@ -93,7 +93,12 @@ pub fn is_scaled_and_then_turned(scan: Image, wanted: Cut) -> Bool {
   claim succeeds and result
 
   found = lanczos.cut_up(scan, [wanted])[0]
-  upright = Cut { ..wanted, turn: :unturned, size: :exactly(wanted.turn.sides(found.dimensions)) }
+  size: CutSize = match wanted.size {
+    :exactly(_) | :frame(_) => :exactly(wanted.turn.sides(found.dimensions))
+    :reduced(_) => wanted.size
+  }
+
+  upright = Cut { ..wanted, turn: :unturned, size }
   unturned = lanczos.cut_up(scan, [upright])[0]
   proof {
     job = Job(wanted, scan.dimensions)
