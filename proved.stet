@@ -1,6 +1,6 @@
 // Rules that take several calls to state. Nothing runs this, but `stet prove` proves it.
 
-import ./lanczos { Area, Cut, CutSize, Cutter, Dimensions, Image, Scaler }
+import ./lanczos { Area, Cut, CutSize, Cutter, Dimensions, Image, Reduction, Scaler, Side }
 import ./src/cut { Job }
 import ./src/kernel { Span }
 import ./src/model
@@ -120,6 +120,76 @@ pub fn is_scaling_a_cut(scan: Image, target: Dimensions) -> Bool {
   found = lanczos.cut_up(scan, [wanted])[0]
   proof cut.unturned_is_model(Job(wanted, scan.dimensions), scan.rows(), scan.layout, found)
   found == lanczos.scale(scan, target)
+}
+
+// A reduced picture's dimensions don't depend on its scan, its edges or where its area lies.
+pub fn is_same_size_anywhere(scan: Image, wanted: Cut, other_scan: Image, other: Cut) -> Bool {
+  proved require wanted.area.is_inside(scan.dimensions)
+  proved require other.area.is_inside(other_scan.dimensions)
+  proved require wanted.size is :reduced(_) and other.size == wanted.size
+  proved require other.area.width == wanted.area.width and other.area.height == wanted.area.height
+  proved require other.turn == wanted.turn
+  claim succeeds and result
+
+  lanczos.cut_up(scan, [wanted])[0].dimensions == lanczos.cut_up(other_scan, [other])[0].dimensions
+}
+
+// Where both sides are multiples of the reduction, it's the same as asking for `target` exactly.
+pub fn multiples_are_exact(
+  scan: Image,
+  wanted: Cut,
+  reduction: Reduction,
+  target: Dimensions,
+) -> Bool {
+  proved require wanted.size == :reduced(reduction) and wanted.area.is_inside(scan.dimensions)
+  proved require wanted.area.width == target.width * reduction.factor
+  proved require wanted.area.height == target.height * reduction.factor
+  claim succeeds and result
+
+  exact = Cut { ..wanted, size: :exactly(wanted.turn.sides(target)) }
+  lanczos.cut_up(scan, [wanted])[0] == lanczos.cut_up(scan, [exact])[0]
+}
+
+// A reduced cut in place is the exact cut of `taken`, which is its area with the last pixels made
+// up. So it leaves no seam either.
+pub fn is_cut_of_what_it_takes_in(
+  scan: Image,
+  wanted: Cut,
+  reduction: Reduction,
+  taken: Area,
+) -> Bool {
+  spec area = wanted.area
+
+  proved require wanted.size == :reduced(reduction) and wanted.edges == :in_place
+  proved require area.is_inside(scan.dimensions)
+    and taken.left == area.left
+    and taken.top == area.top
+  proved require is_made_up(taken.width, area.width, reduction, scan.dimensions.width - area.left)
+  proved require is_made_up(taken.height, area.height, reduction, scan.dimensions.height - area.top)
+  claim succeeds and result
+
+  found = lanczos.cut_up(scan, [wanted])[0]
+  exact = Cut { ..wanted, area: taken, size: :exactly(found.dimensions) }
+  proof {
+    made_up_is_rounded_up(taken.width, area.width, reduction, scan.dimensions.width - area.left)
+    made_up_is_rounded_up(taken.height, area.height, reduction, scan.dimensions.height - area.top)
+    prove Job(exact, scan.dimensions) == Job(wanted, scan.dimensions)
+  }
+
+  found == lanczos.cut_up(scan, [exact])[0]
+}
+
+// `taken` ends in the same output pixel as `side`, and either fills it or uses all the room there
+// is.
+spec fn is_made_up(taken: Int, side: Int, reduction: Reduction, room: Int) -> Bool {
+  side <= taken <= room
+    and (taken - 1) / reduction.factor == (side - 1) / reduction.factor
+    and (taken % reduction.factor == 0 or taken == room)
+}
+
+proof fn made_up_is_rounded_up(taken: Int, side: Side, reduction: Reduction, room: Int) {
+  require is_made_up(taken, side, reduction, room)
+  claim taken == min(side.round_up(reduction.factor), room)
 }
 
 // The pixel at (x, y) of an unturned cut in place, whose area and size the two spans give.
