@@ -68,7 +68,7 @@ fn main() {
 | A cut's | Is |
 |-|-|
 | `area` | `Area(left, top, width, height)`, in whole pixels from 0 at the scan's top left |
-| `size` | `:exactly(dimensions)`, which may enlarge or stretch, or `:frame(dimensions)`, which fits as `thumbnail` does. Both describe the picture after its turn |
+| `size` | `:exactly(dimensions)`, which may enlarge or stretch, or `:frame(dimensions)`, which fits as `thumbnail` does. Both describe the picture after its turn. Or `:reduced(reduction)`, for stamps at one scale, as below. A list may mix all three |
 | `turn` | `:unturned`, the default, or `:quarter`, `:half` or `:three_quarters` clockwise. It only moves the scaled pixels |
 | `edges` | `:alone`, the default, or `:in_place` |
 
@@ -85,6 +85,35 @@ fn main() {
 
 An area with a side under 1, or with any part outside the scan, refuses the whole list. `BadArea` has the first such cut's `place` in the list, from 0, its `area`, and the dimensions of the `scan`.
 
+### Stamps at one scale
+A frame makes every stamp about as large as the next. To compare their sizes and perforations, give them all the same reduction.
+
+```stet
+import stamps/lanczos { Area, Cut, Dimensions, Image, Reduction }
+
+fn main() {
+  page = Image(Dimensions(6000, 4000), :gray, List.filled(6000 * 4000, u8(200)))
+  one_in_twelve = Reduction(12)
+  cuts = [
+    Cut { area: Area(200, 200, 3000, 3600), size: :reduced(one_in_twelve) },
+    Cut { area: Area(3600, 200, 1800, 2160), size: :reduced(one_in_twelve) },
+  ]
+
+  for picture in lanczos.cut_up(page, cuts) {
+    // 250 by 300 and 150 by 180
+    Console.print("{picture.dimensions.width} by {picture.dimensions.height}")
+  }
+}
+```
+
+`Reduction(n)` takes a whole number from 1 to 4,000. Any other fails with `BadReduction`, whose `factor` is that number. Each side of the picture is the area's divided by n, rounded up, wherever the area lies, and the picture is then turned. Each output pixel lies over n by n of the scan's, from the area's top left.
+
+**The scale isn't always exact along a side that isn't a multiple of n.**
+- **In place,** the cut takes in the next few columns on the right, or rows below, to make up its last pixel, which keeps the scale exact. If the scan ends too soon, it takes those that there are, and spreads that side evenly over the same number of pixels.
+- **Alone,** the cut takes in nothing, since nothing outside its area may show. So it always spreads such a side.
+
+A side that's spread comes out too long, by less than one output pixel in all. Reduced by 8, a side of 1,001 becomes 126 pixels, which is 7.94 to 1. That's another ratio, so it needn't join its neighbors without a seam. For an exact scale with either kind of edge, make the area's sides multiples of n.
+
 ## The demo
     stet build demo/main.stet -o tmp/demo
     tmp/demo tmp/samples
@@ -92,7 +121,7 @@ An area with a side under 1, or with any part outside the scan, refuses the whol
 This engraves a stamp and saves it as scan.ppm, with its thumbnail.ppm. Beside them is careless.ppm, made by averaging levels, which is too dark and has ripples in its sky.
 
 ## Precision and edges
-The tolerance is how far a sample can be from the same filter's unrounded result in floating point. It depends on the side that shrinks the most, which for a cut is a side of its area.
+The tolerance is how far a sample can be from the same filter's unrounded result in floating point. It depends on the side that shrinks the most, which for a cut is a side of its area, with whatever it takes in. A reduced cut is always in the first row.
 
 | Reduction | Tolerance, in levels of 255 |
 |-|-|
@@ -141,7 +170,7 @@ This cuts 24 stamps from that page, each in two sizes. It takes about 30 ms whol
 
 A Cutter holds one batch of rows for all of its cuts. From the first batch that a cut reads to the last, it holds the rest of what a Scaler would. Before that it holds about 200 bytes, and afterward those and its picture. A picture is held twice for a moment, while it's turned.
 
-A cut takes time by its own size, and not the page's. 100,000 small ones take 0.1 to 0.2 s, whether the page has 100 rows or a million. Making a tall area much wider is slow, as it is for `scale`.
+A cut takes time by its own size, and not the page's. 100,000 small ones take 0.1 to 0.2 s, whether the page has 100 rows or a million. A reduced cut's size includes what it takes in. Making a tall area much wider is slow, as it is for `scale`.
 
 ## How it works
 Sixteen rows are filtered at once, with each in a lane of a vector.
@@ -177,6 +206,9 @@ For every scan and every list of cuts (lanczos.stet and proved.stet):
 - **A cut's bytes depend only on the scan and that cut.** They're the model's for its kernels, turned. They're the same whole or by rows, and in any list.
 - **A cut that's alone is its area copied out, scaled and turned,** so nothing outside the area shows.
 - **Cuts in place leave no seam,** with each other or with `scale` of the whole scan.
+- **A reduced picture's dimensions depend only on its area's sides, its reduction and its turn.** They're the sides divided by the reduction, rounded up and turned.
+- **Where both sides are multiples of the reduction, the bytes are those from asking for the same dimensions exactly.** Any reduced cut in place has the bytes of the exact cut of its area, with its last pixels made up as far as the scan allows.
+- A reduction is accepted exactly when it's from 1 to 4,000, and a refusal gives the number.
 - A turned cut is the unturned one, with its pixels moved clockwise. Each picture has the scan's layout and the size that its cut asks for.
 - A list is accepted exactly when every area has a pixel and is inside the scan. A refusal gives the first wrong cut, with the right numbers. A Cutter accepts and refuses rows as a Scaler does.
 
