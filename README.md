@@ -193,28 +193,28 @@ Read model.stet first. `stet doc FILE --code` prints any of the others without i
 
 ## What's proved
 For every picture and every size:
-- **Each output sample is exactly what the plain filter in src/model.stet gives.** That's the weighted sum across, rounded, and then the weighted sum down, rounded, clamped and converted to a level. It holds for `scale`, `thumbnail` and a Scaler, however the work is shared, and for both ways of looking up light. So a Scaler gives the same bytes as `scale` (proved.stet).
-- **No sum loses anything to overflow,** in either pass, though their operators wrap.
+- **Each output sample is exactly what the plain filter in src/model.stet gives.** That's the weighted sum across, rounded, and then the weighted sum down, rounded, clamped and converted to a level. It holds for `scale`, `thumbnail` and a Scaler, however the work is shared among the cores, and with or without AVX-512. So a Scaler gives the same bytes as `scale` (proved.stet).
+- **No sum loses anything to overflow,** in either pass. That rests on a check of the weights at run time, as below.
 - **Overshoot never wraps around.** Light at or below black's comes out as 0, and light at or above white's as 255.
 - **A flat color comes out exactly the same,** right up to the edges. Every set of weights sums to exactly one, the pass across keeps a flat row's light as it was, and each level comes back from light as itself.
 - **A thumbnail keeps its shape.** A scan that fits the frame keeps its size. Otherwise one side fills the frame, and the other is in proportion to the nearest pixel, or is one pixel if that would be less. It's never larger than the frame or the scan. `scale` returns the dimensions that were asked for.
 - Dimensions, an image's bytes and a Scaler's rows are accepted exactly when they fit. A refused row changes nothing, and `finish` succeeds just when every row has been added. Each refusal has the right reason and the right numbers.
-- What the ring and the band rely on: kernels never move backward, tiles come in order, every batch but the last is whole blocks, and a Region is given columns and rows that it's right for. Code that broke one of those wouldn't prove.
-- Filtering a block allocates no memory. The compiler checks that here, but not in a caller's build.
+- Filtering a block of 16 rows allocates no memory. The compiler checks that here, but not in a caller's build.
 
 For every scan and every list of cuts (lanczos.stet and proved.stet):
-- **A cut's bytes depend only on the scan and that cut.** They're the model's for its kernels, turned. They're the same whole or by rows, and in any list.
+- **A cut's bytes depend only on the scan and that cut.** They're what the same plain filter gives with the cut's weights, turned. They're the same whole or by rows, and in any list.
 - **A cut that's alone is its area copied out, scaled and turned,** so nothing outside the area shows.
-- **Cuts in place leave no seam,** with each other or with `scale` of the whole scan.
+- **Cuts in place leave no seam, where their ratios are the same and their pixels line up on the scan.** The pixels that they share are then the same to the byte. `scale` of the whole scan counts as such a cut. The same reduction isn't always the same ratio, since a side may be spread where the scan ends.
 - **A reduced picture's dimensions depend only on its area's sides, its reduction and its turn.** They're the sides divided by the reduction, rounded up and turned.
-- **Where both sides are multiples of the reduction, the bytes are those from asking for the same dimensions exactly.** Any reduced cut in place has the bytes of the exact cut of its area, with its last pixels made up as far as the scan allows.
+- **Where both sides are multiples of the reduction, the bytes are those from asking for the same dimensions exactly.**
+- A reduced cut in place takes in the columns and rows that make up its last pixels, as many as the scan has. Its bytes are those from cutting that larger area at exactly the same dimensions.
 - A reduction is accepted exactly when it's from 1 to 4,000, and a refusal gives the number.
 - A turned cut is the unturned one, with its pixels moved clockwise. Each picture has the scan's layout and the size that its cut asks for.
 - A list is accepted exactly when every area has a pixel and is inside the scan. A refusal gives the first wrong cut, with the right numbers. A Cutter accepts and refuses rows as a Scaler does.
 
 ### Where the proofs stop
-- **The model takes its weights and its tables of light from the package.** Beyond what's listed above, that they're Lanczos-3's and sRGB's is only tested. So are the tolerance and the brightness, which depend on them, and how far a cut in place reaches past its area.
-- **The proofs cover calls that return.** The loops that sum in the two passes are proved never to panic. That nothing else panics, and that every call ends, is only tested.
+- **The plain filter in src/model.stet uses the package's own weights and tables of light.** It's only tested that they're Lanczos-3's and sRGB's. So are the tolerance and the brightness, which depend on them, and that a cut in place is centered on its area and reaches the right distance past it.
+- **The proofs cover calls that return.** The loops that sum in the two passes are proved never to panic. That nothing else panics, and that every call ends, is only tested. A result that's too large for memory isn't refused, and ends the program.
 
 ## What's checked at run time
 The magnitudes of each set of weights are checked to total at most two, as the set is made, and the proofs about overflow rest on that. A set that failed would be a panic, and not a wrong picture. Indexes and conversions that aren't proved safe are checked too.
@@ -223,7 +223,7 @@ The magnitudes of each set of weights are checked to total at most two, as the s
 - The weights are exactly those of the plain integer filter in tests/plain.tests. The pixels are compared with that filter's too, and the optimized code's with a checksum, with and without AVX-512.
 - The tolerance, against the floating-point filter in tests/reference.tests. For each size that it tries, tests/tolerance.tests works out a limit on the error of every picture. That the table above holds for all sizes is worked out by hand.
 - Every entry of the tables is sRGB's, rounded, and more light never gives a lower level.
-- Hairlines of several pitches and slopes shrink to an even gray with the same light, away from the edges, and a stamp keeps its brightness.
+- Hairlines of several pitches and slopes shrink to an even gray with the same light, away from the edges, and a stamp keeps its brightness. That's for lines too fine to show in the result. Alternate black and white lines still ripple at less than about 1.4 to 1, and lines that still show can move the brightness by several levels, since their overshoot is clamped.
 - The border that's left by lines along an edge.
 - A picture that's scaled to its own size comes out unchanged.
 - Shrinking needs at most six rows in the band.
