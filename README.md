@@ -150,7 +150,7 @@ A page of 8000 by 6000 in RGB takes 15 to 30 ms whole, or 25 to 40 ms by rows, s
 
 Every source row is filtered to the target's width, so a target that's much wider and shorter than its source takes far longer than either's size suggests. Scaling that page to 1,048,576 by 1 takes 5 to 12 s, and a taller source can take minutes. Scale the height first in that case. `thumbnail` never widens, so it isn't affected.
 
-Without AVX-512, a program should use `stet release`. A plain `stet build` doesn't let a package choose its code by processor, and takes 1.5 to 2 times as long there. `STET_CORES=1` keeps the work on one core. So does calling it in a server's request, as with any parallel loop. A program's first release takes about half a minute, since it proves some of this package's claims again.
+Without AVX-512, a program should use `stet release`. A plain `stet build` doesn't let a package choose its code by processor, and takes 1.5 to 2 times as long there. `STET_CORES=1` keeps the work on one core. So does calling it in a server's request, as with any parallel loop. A program's first release takes a minute or two, since it proves some of this package's claims again.
 
 Besides the weights and the result, which is allocated at the start, a Scaler holds:
 - A batch of source rows. That's 16 of them, or about 128 KB if they're short.
@@ -230,4 +230,5 @@ The magnitudes of each set of weights are checked to total at most two, as the s
 - A Scaler's memory as a whole doesn't grow with the scan's height, apart from the weights and the result. test/memory.sh compares the peaks of short and tall scans, on Linux.
 - Cuts match the plain filter's bytes, and those in place are within the tolerance. In place, a color comes out exactly where the filter reaches no other.
 - A cut holds a band, and takes time, only in the batches that it reads. test/album.sh checks the time and the peak memory of large pages, on Linux.
+- A program that adds the package can be proved and released. test/release.sh checks one that calls only `cut_up`. slow/callers.sh checks the examples above and every choice of calls, which takes minutes, so run it by hand after changing a claim or the code under one.
 - The speed.

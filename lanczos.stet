@@ -97,7 +97,9 @@ pub fn cut_up(scan: Image, cuts: [Cut]) -> List<Image> fails BadArea {
     }
   }
 
-  parallel.map(cut.jobs(cuts, scan.dimensions), job => cut_out(scan, job))
+  // With `parallel.map`, this is proved here but not in a caller, as test/release.sh would show.
+  jobs = cut.jobs(cuts, scan.dimensions)
+  parallel.filled_by(jobs.size, place => cut_out(scan, jobs[place]))
 }
 
 fn cut_out(scan: Image, job: Job) -> Image {

@@ -100,6 +100,9 @@ pub fn jobs(cuts: [Cut], scan: Dimensions) -> List<Job> fails BadArea {
   claim succeeds == every wanted in cuts { wanted.area.is_inside(scan) }
   claim if fails BadArea(bad) { bad.is_first(cuts, scan) }
   claim if succeeds { are_jobs(result, cuts, scan) }
+  claim if succeeds {
+    every job in result { job.is_for(scan) }
+  }
 
   if cuts.find_where(each_cut => not each_cut.area.fits(scan)) is some(place) {
     fail BadArea { place, area: cuts[place].area, scan }

@@ -1,5 +1,6 @@
 #!/bin/sh
-# Proves and releases a program that does nothing but cut up a whole scan.
+# Proves and releases a program that does nothing but cut up a whole scan. slow/callers.sh tries the
+# other calls.
 set -e
 
 . test/caller.inc
