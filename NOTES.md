@@ -20,6 +20,7 @@
 14. Where both of an area's sides are multiples of the reduction, the bytes are those from asking for the same dimensions exactly.
 15. A reduction is a whole number from 1 to 4,000. Any other is refused, with that number, before any row is taken.
 16. A program that uses the package as README.md describes can be proved and released, whichever of its calls it uses or leaves out, and gives the same bytes once it's released.
+17. A scan that's given whole never takes far longer than the same scan given by rows, whatever its shape and the result's.
 
 ## Other rules
 - The side of a thumbnail that doesn't fill its frame is rounded to the nearest pixel, and is never less than one, however thin the scan is.

@@ -148,7 +148,9 @@ This times a collector's batch of 36 scans, 575 megapixels in all, each shrunk t
 
 A page of 8000 by 6000 in RGB takes 15 to 30 ms whole, or 25 to 40 ms by rows, since those have to be copied. demo/benchmark.stet times some odder shapes.
 
-Every source row is filtered to the target's width, so a target that's much wider and shorter than its source takes far longer than either's size suggests. Scaling that page to 1,048,576 by 1 takes 5 to 12 s, and a taller source can take minutes. Scale the height first in that case. `thumbnail` never widens, so it isn't affected.
+Every source row is filtered to the target's width, so a target that's much wider and shorter than its source takes far longer than either's size suggests. Scaling that page to 1,048,576 by 1 takes 5 to 12 s, and a taller source can take minutes. Scale the height first in that case. `thumbnail` never widens, so it isn't affected. Nor is the opposite stretch: 1,048,576 by 1 to 1 by 1,048,576 takes about 0.3 s.
+
+A scan takes about as much work whole as by rows, whatever its shape and the result's. But a whole scan's result is shared among the cores by its rows, so one that has eight or fewer uses a single core. Making a tall scan that short and very wide takes up to four times as long whole as by rows, on four cores.
 
 Without AVX-512, a program should use `stet release`. A plain `stet build` doesn't let a package choose its code by processor, and takes 1.5 to 2 times as long there. `STET_CORES=1` keeps the work on one core. So does calling it in a server's request, as with any parallel loop. A program's first release takes a minute or two, since it proves some of this package's claims again.
 
@@ -231,4 +233,4 @@ The magnitudes of each set of weights are checked to total at most two, as the s
 - Cuts match the plain filter's bytes, and those in place are within the tolerance. In place, a color comes out exactly where the filter reaches no other.
 - A cut holds a band, and takes time, only in the batches that it reads. test/album.sh checks the time and the peak memory of large pages, on Linux.
 - A program that adds the package can be proved and released. test/release.sh checks one that calls only `cut_up`. slow/callers.sh checks the examples above and every choice of calls, which takes minutes, so run it by hand after changing a claim or the code under one.
-- The speed.
+- The speed. test/stretch.sh compares the time whole and by rows, over a range of shapes.

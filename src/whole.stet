@@ -24,7 +24,12 @@ fn run_count(columns: [Kernel], rows: [Kernel], layout: Layout) -> Int {
   pixels = kernel.reach(columns) * kernel.reach(rows) + columns.size * rows.size
   if pixels * layout.channels < 1 << 18 { return 1 }  // Waking the other cores would take longer.
 
-  if rows.size < 1024 { min(rows.size.ceil_div(8), 4) } else { rows.size / 512 * 4 }
+  if rows.size < 1024 { return min(rows.size.ceil_div(8), 4) }
+
+  // Each run also filters a whole block across, however few source rows it needs. Where a wide scan
+  // is made narrow and tall, that's far more work than its own rows are.
+  most = pixels / (2 * block_rows * kernel.reach(columns))
+  max(min(rows.size / 128, most) / 4 * 4, 4)
 }
 
 fn scale_in_runs(source: Image, kernels: [Kernel], rows: [Kernel], runs: Int) -> List<u8> {

@@ -30,3 +30,15 @@ test runs_for {
   600, 150  => 4
   600, 1600 => 12
 }
+
+fn runs_to_stretch(width: Side, height: Side, new_width: Side, new_height: Side) -> Int {
+  run_count(kernel.for_axis(width, new_width), kernel.for_axis(height, new_height), :rgb)
+}
+
+// Only making a scan both much narrower and much taller leaves it fewer runs.
+test runs_to_stretch {
+  1000, 8000, 10, 8000 => 60
+  1000, 10, 1000, 8000 => 60
+  1000, 600, 10, 8000  => 20
+  1000, 10, 10, 8000   => 4
+}
