@@ -5,7 +5,7 @@
 
 ## Rules that must always hold
 1. A flat color comes out exactly the same at any size, right up to the edges, since every set of weights sums to exactly one. In a cut, it does so wherever all that the filter reaches is that color.
-2. Fine black and white lines shrink to the gray that gives off the same light, and not to a darker or a rippling one. The outer three pixels may differ, as README.md says.
+2. Fine black and white lines shrink to an even gray with the same light. That covers lines along the rows or columns, a whole number of pixels apart, that repeat at least three times in four output pixels, which is 1.5 to 1 or more for alternate lines. Outside the outer three pixels, every sample is then within 2 levels of the gray that gives off the same light. Coarser lines may ripple or move the brightness.
 3. Overshoot stops at black or white. It never wraps around.
 4. No sample is farther from what the same filter gives in floating point than README.md's tolerance. That's 0.75 of a level in 255, for reductions of up to 4,000 to 1. A cut goes by the reduction of what it takes in.
 5. A scan of a few tens of megapixels takes a few seconds at most to shrink, with only a band of intermediate rows in memory. Of all that a Scaler holds, only the weights and the result grow with the scan's height.

@@ -131,6 +131,10 @@ The tolerance is how far a sample can be from the same filter's unrounded result
 
 Rounding to a byte accounts for 0.5. Keeping light in 16 bits adds at most 0.13, near black. The rest is from the weights, which are each off by up to 2^-30. That adds at most 0.03 for each 1,000 to 1, until a kernel covers the longest side. Those errors nearly cancel unless a picture is drawn to match them, so noise stays within 0.75 even there. The worst picture that's been found is just under 1.2 away, at 210,000 to 1.
 
+**Fine lines shrink to an even gray, within a limit.** It covers black and white lines along the rows or columns, a whole number of pixels apart, that repeat at least three times in four output pixels. For alternate lines, that's a reduction of 1.5 to 1 or more. Outside the outer three pixels, every sample is then within 2 levels of the gray that gives off the same light.
+
+Coarser lines may ripple or move the brightness. 1,200 alternate columns, shrunk to 1,100, ripple from 111 to 236. A black row of 1,200 with every 24th pixel white has the light of level 57.5, but shrunk to 150 it has that of 64.4, since its overshoot is clamped.
+
 Overshoot is kept between the passes, and clamped once at the end. Past an edge, the picture continues as its mirror image about the last pixel's center. So the scan's outermost pixels count about half as much as the others, and alternate black and white lines stay even right up to the edge.
 
 Other hairlines that reach an edge can leave a pale or dark border in the thumbnail's outer three pixels. For lines along the edge, 3 or 4 pixels apart, the outermost is up to about 12 levels off at 8 to 1, and 4 at 20 to 1. Coarser or slanting lines can leave more. A plain margin as wide as those three pixels avoids it, and so does a cut in place that's as far from the scan's edges.
@@ -225,7 +229,8 @@ The magnitudes of each set of weights are checked to total at most two, as the s
 - The weights are exactly those of the plain integer filter in tests/plain.tests. The pixels are compared with that filter's too, and the optimized code's with a checksum, with and without AVX-512.
 - The tolerance, against the floating-point filter in tests/reference.tests. For each size that it tries, tests/tolerance.tests works out a limit on the error of every picture. That the table above holds for all sizes is worked out by hand.
 - Every entry of the tables is sRGB's, rounded, and more light never gives a lower level.
-- Hairlines of several pitches and slopes shrink to an even gray with the same light, away from the edges, and a stamp keeps its brightness. That's for lines too fine to show in the result. Alternate black and white lines still ripple at less than about 1.4 to 1, and lines that still show can move the brightness by several levels, since their overshoot is clamped.
+- Lines within the limit under "Precision and edges" shrink to an even gray with the same light. tests/lines.tests tries them right up to that limit.
+- So do slanting hairlines of several pitches that are too fine to show in the result, away from the edges, and a stamp keeps its brightness.
 - The border that's left by lines along an edge.
 - A picture that's scaled to its own size comes out unchanged.
 - Shrinking needs at most six rows in the band.
