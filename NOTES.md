@@ -1,8 +1,5 @@
 # Notes
 
-## Open questions
-- Should a reduced cut that's alone take in pixels past its area? The ticket for reductions has a cut take them in to make up its last pixel, and doesn't mention edges there, but rule 9 forbids that when it's alone. Rule 9 is kept, so a side that isn't a multiple of the reduction is spread evenly, and is off the scale by less than one output pixel. The other choice is an exact scale, with the page showing on a stamp's right and bottom.
-
 ## Rules that must always hold
 1. A flat color comes out exactly the same at any size, right up to the edges, since every set of weights sums to exactly one. In a cut, it does so wherever all that the filter reaches is that color.
 2. Fine black and white lines shrink to an even gray with the same light. That covers lines along the rows or columns, a whole number of pixels apart, that repeat at least three times in four output pixels, which is 1.5 to 1 or more for alternate lines. Outside the outer three pixels, every sample is then within 2 levels of the gray that gives off the same light. Coarser lines may ripple or move the brightness.
@@ -12,7 +9,7 @@
 6. Pixels that don't fit their stated size are refused. They're never padded, cut off or made into a wrong picture.
 7. The result is the same to the byte, whole or by rows, on any processor and any number of cores. A cut's bytes depend only on the scan and that cut, and never on the other cuts.
 8. Cuts in place leave no seam. Where two have the same ratios across and down, and their output pixels line up on the scan, the pixels that they share are the same to the byte. Scaling the whole scan counts as such a cut.
-9. Nothing outside its area ever shows in a cut that's alone. Its bytes are those from copying the area out and scaling that.
+9. Nothing outside its area ever shows in a cut that's alone. Its bytes are those from copying the area out and scaling that. So a reduced cut that's alone takes in nothing past its area.
 10. A turn only rearranges the scaled picture's pixels. A cut's size describes the picture after its turn.
 11. An area that's empty or partly outside the scan is never trimmed. The first such cut refuses the whole list, before any row is taken.
 12. Cutting by rows holds neither the page nor a whole area, only bands of rows. A cut that the rows haven't reached, or have passed, holds little more than its weights and its result. Filtering a cut takes time by its own size, not the page's.

@@ -34,6 +34,8 @@ fn main() {
 | `scaler.add_row(row)` | Takes the next row | `WrongByteCount`, `WrongRowCount` |
 | `scaler.finish()` | Returns the image, once every row has been added | `WrongRowCount` |
 
+**A result that's too large for memory ends the program.** `scale` and a Scaler don't refuse one, since no one limit suits every machine. So bound any sizes that your users type.
+
 Pictures are 8-bit sRGB, in gray or RGB. Convert 16-bit scans, other color profiles and transparency first.
 
 ## Cutting up a page
@@ -71,6 +73,8 @@ fn main() {
 | `size` | `:exactly(dimensions)`, which may enlarge or stretch, or `:frame(dimensions)`, which fits as `thumbnail` does. Both describe the picture after its turn. Or `:reduced(reduction)`, for stamps at one scale, as below. A list may mix all three |
 | `turn` | `:unturned`, the default, or `:quarter`, `:half` or `:three_quarters` clockwise. It only moves the scaled pixels |
 | `edges` | `:alone`, the default, or `:in_place` |
+
+**With `:exactly`, a picture that's too large for memory ends the program,** whole or by rows. So bound any sizes that your users type here too.
 
 **Choose `:alone` for a whole stamp.** You get the bytes that you would by copying the area out and scaling that, so the page and the neighboring stamps never show. Inside an engraving, it can leave the false border that's described under "Precision and edges".
 

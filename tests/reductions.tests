@@ -68,6 +68,16 @@ test "alone, it takes in nothing, so the page never shows" {
     == [flat(Dimensions(4, 3), :gray, [200]), flat(Dimensions(1, 1), :gray, [200])]
 }
 
+test "so its pixels are the same whatever lies past its area" {
+  row = one_row()
+  outside: u8? = each(none, 0, 255)
+  scan = painted(row.dimensions, :gray, (x, _, _) => {
+    if 1 <= x < 8 { row.pixels[x] } else { outside else row.pixels[x] }
+  })
+
+  expect cut_one(scan, reduced(Area(1, 0, 7, 1), 3)).pixels == [140, 213, 163]
+}
+
 test "a reduced cut in place has the bytes of that part of the scaled scan" {
   scan = noisy(Dimensions(100, 60), :rgb, :any_level, 2)
   piece = copied(lanczos.scale(scan, Dimensions(25, 15)), Area(2, 1, 11, 6))
