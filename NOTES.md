@@ -5,21 +5,11 @@
 2. Fine black and white lines shrink to an even gray with the same light. That covers lines along the rows or columns, a whole number of pixels apart, that repeat at least three times in four output pixels, which is 1.5 to 1 or more for alternate lines. Outside the outer three pixels, every sample is then within 2 levels of the gray that gives off the same light. Coarser lines may ripple or move the brightness.
 3. Overshoot stops at black or white. It never wraps around.
 4. No sample is farther from what the same filter gives in floating point than README.md's tolerance. That's 0.75 of a level in 255, for reductions of up to 4,000 to 1. A cut goes by the reduction of what it takes in.
-5. A scan of a few tens of megapixels takes a few seconds at most to shrink, with only a band of intermediate rows in memory. Of all that a Scaler holds, only the weights and the result grow with the scan's height.
-6. Pixels that don't fit their stated size are refused. They're never padded, cut off or made into a wrong picture.
+5. Only a band of intermediate rows is in memory. Of all that a Scaler holds, only the weights and the result grow with the scan's height. Cutting by rows holds neither the page nor a whole area, and a cut that the rows haven't reached, or have passed, holds little more than its weights and its result.
+6. Input that doesn't fit is refused, and is never padded, trimmed or made into a wrong picture. That covers pixels that don't fit their stated size, an area that's empty or partly outside the scan, and a reduction that isn't a whole number from 1 to 4,000. The first cut with such an area refuses the whole list, and a reduction is refused with its number. Both happen before any row is taken.
 7. The result is the same to the byte, whole or by rows, on any processor and any number of cores. A cut's bytes depend only on the scan and that cut, and never on the other cuts.
-8. Cuts in place leave no seam. Where two have the same ratios across and down, and their output pixels line up on the scan, the pixels that they share are the same to the byte. Scaling the whole scan counts as such a cut.
+8. Cuts in place leave no seam. Where two have the same ratios across and down, and their output pixels line up on the scan, the pixels that they share are the same to the byte. Scaling the whole scan counts as such a cut. A reduced cut has the ratios of what it takes in.
 9. Nothing outside its area ever shows in a cut that's alone. Its bytes are those from copying the area out and scaling that. So a reduced cut that's alone takes in nothing past its area.
-10. A turn only rearranges the scaled picture's pixels. A cut's size describes the picture after its turn.
-11. An area that's empty or partly outside the scan is never trimmed. The first such cut refuses the whole list, before any row is taken.
-12. Cutting by rows holds neither the page nor a whole area, only bands of rows. A cut that the rows haven't reached, or have passed, holds little more than its weights and its result. Filtering a cut takes time by its own size, not the page's.
-13. A reduced picture's dimensions depend only on its area's sides, its reduction and its turn, and never on where it lies in the scan. Each side is the area's divided by the reduction, rounded up, before the turn.
-14. Where both of an area's sides are multiples of the reduction, the bytes are those from asking for the same dimensions exactly.
-15. A reduction is a whole number from 1 to 4,000. Any other is refused, with that number, before any row is taken.
-16. A program that uses the package as README.md describes can be proved and released, whichever of its calls it uses or leaves out, and gives the same bytes once it's released.
-17. A scan that's given whole never takes far longer than the same scan given by rows, whatever its shape and the result's.
-
-## Other rules
-- The side of a thumbnail that doesn't fill its frame is rounded to the nearest pixel, and is never less than one, however thin the scan is.
-- A picture that's scaled to its own size comes out unchanged.
-- A reduced cut in place takes in the columns on its right and the rows below that make up its last pixels, as many as the scan has. Its bytes are those of an exact cut of what it took in, and its ratios in rule 8 and its size in rule 12 are that cut's.
+10. A cut's size describes the picture after its turn, which only rearranges the scaled pixels. A reduced picture's sides before the turn are its area's divided by the reduction and rounded up, wherever the area lies in the scan. Where both of the area's sides are multiples of the reduction, the bytes are those from asking for the same dimensions exactly.
+11. A scan of a few tens of megapixels takes a few seconds at most to shrink. Filtering a cut takes time by the size of what it takes in, not the page's. A scan that's given whole never takes far longer than the same scan given by rows, whatever its shape and the result's.
+12. A program that uses the package as README.md describes can be proved and released, whichever of its calls it uses or leaves out, and gives the same bytes once it's released.
