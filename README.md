@@ -180,6 +180,8 @@ This cuts 24 stamps from that page, each in two sizes. It takes about 30 ms whol
 
 A Cutter holds one batch of rows for all of its cuts. From the first batch that a cut reads to the last, it holds the rest of what a Scaler would. Before that it holds about 200 bytes, and afterward those and its picture. A picture is held twice for a moment, while it's turned.
 
+Cutting by rows can take more memory than holding the page. On that page, one pixel enlarged to 4000 by 4000 peaks at 495 MB by rows and 195 MB whole. A thousand cuts of 8 by 6000, in place and reduced by 8, peak at 196 MB by rows and 150 MB whole.
+
 A cut takes time by its own size, and not the page's. 100,000 small ones take 0.1 to 0.2 s, whether the page has 100 rows or a million. A reduced cut's size includes what it takes in. Making a tall area much wider is slow, as it is for `scale`.
 
 ## How it works
