@@ -1,4 +1,4 @@
-type ShortSide = Int where 1 <= it <= 2000
+import ../tests/helpers/pictures { LongSide }
 
 fn expect_sound_axis(source: Side, target: Side) {
   kernels = for_axis(source, target)
@@ -20,7 +20,7 @@ test "the kernels of every short axis sum to one and cover it in order" {
   }
 }
 
-test "so do those of longer axes" (source: ShortSide, target: ShortSide) {
+test "so do those of longer axes" (source: LongSide, target: LongSide) {
   expect_sound_axis(source, target)
 }
 

@@ -1,16 +1,9 @@
-import random
+import ../tests/helpers/pictures { MediumSide, noisy }
 import ./image { Image }
 import ./kernel { Span }
 import ./whole
 
-type ShortSide = Int where 1 <= it <= 70
 type Few = Int where 1 <= it <= 8
-
-fn noise(dimensions: Dimensions, layout: Layout, seed: u32) -> Image {
-  var rng = random.new(seed)
-  size = dimensions.width * dimensions.height * layout.channels
-  Image(dimensions, layout, List.filled_by(size, _ => u8(rng.below(256))))
-}
 
 fn expect_same_as_whole(source: Image, target: Dimensions, count: Int, blocks: Int) {
   columns = kernel.for_axis(source.dimensions.width, target.width)
@@ -41,30 +34,31 @@ fn in_batches(
 }
 
 test "the pixels are the same however many strips and batches there are" (
-  from: (ShortSide, ShortSide),
-  to: (ShortSide, ShortSide),
+  from: (MediumSide, MediumSide),
+  to: (MediumSide, MediumSide),
   count: Few,
   blocks: Few,
   layout: Layout,
   seed: u32,
 ) {
-  source = noise(Dimensions(from.0, from.1), layout, seed)
+  source = noisy(Dimensions(from.0, from.1), layout, :any_level, seed)
   expect_same_as_whole(source, Dimensions(to.0, to.1), min(count, to.0), blocks)
 }
 
 test "and when the output is joined in several goes" {
-  expect_same_as_whole(noise(Dimensions(90, 70), :rgb, 1), Dimensions(1030, 260), 8, 1)
+  expect_same_as_whole(noisy(Dimensions(90, 70), :rgb, :any_level, 1), Dimensions(1030, 260), 8, 1)
 }
 
 test "and when the kernels start and end partway down" (
   start: u8,
-  length: ShortSide,
-  target: ShortSide,
+  length: MediumSide,
+  target: MediumSide,
   blocks: Few,
   seed: u32,
 ) {
-  source = noise(Dimensions(9, 325), :gray, seed)
-  span = Span { size: 325, start, length, target }
+  // The scan is just tall enough for the last start and the greatest length.
+  source = noisy(Dimensions(9, 355), :gray, :any_level, seed)
+  span = Span { size: 355, start, length, target }
   (columns, rows) = (kernel.for_axis(9, 4), each(kernel.alone(span), kernel.in_place(span)))
   expect in_batches(source, columns, rows, 2, blocks) == whole.filter(source, columns, rows)
 }

@@ -1,7 +1,5 @@
-import random
+import ../tests/helpers/pictures { Small, noisy }
 import ./image { Layout }
-
-type ShortSide = Int where 1 <= it <= 20
 
 test "a quarter turn takes the bottom left pixel to the top left, with its channels in order" {
   turned = Turn.quarter.apply(Image(Dimensions(1, 2), :rgb, [1, 2, 3, 4, 5, 6]))
@@ -9,14 +7,11 @@ test "a quarter turn takes the bottom left pixel to the top left, with its chann
 }
 
 test "each turn is a quarter more than the last, and four make none" (
-  width: ShortSide,
-  height: ShortSide,
+  size: Small,
   layout: Layout,
   seed: u32,
 ) {
-  var rng = random.new(seed)
-  pixels = List.filled_by(width * height * layout.channels, _ => u8(rng.below(256)))
-  picture = Image(Dimensions(width, height), layout, pixels)
+  picture = noisy(size.dimensions(), layout, :any_level, seed)
   for quarters, turn in Turn.all {
     expect Turn.quarter.apply(turn.apply(picture)) == Turn.all[(quarters + 1) % 4].apply(picture)
   }

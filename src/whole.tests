@@ -1,19 +1,15 @@
-import random
+import ../tests/helpers/pictures { MediumSide, noisy }
 import ./image { Dimensions }
 import ./kernel { Side }
 
-type ShortSide = Int where 1 <= it <= 100
-
 test "the pixels are the same however many runs there are" (
-  from: ShortSide,
-  to: ShortSide,
-  runs: ShortSide,
+  from: MediumSide,
+  to: MediumSide,
+  runs: MediumSide,
   layout: Layout,
   seed: u32,
 ) {
-  var rng = random.new(seed)
-  pixels = List.filled_by(7 * from * layout.channels, _ => u8(rng.below(256)))
-  source = Image(Dimensions(7, from), layout, pixels)
+  source = noisy(Dimensions(7, from), layout, :any_level, seed)
   (columns, rows) = (kernel.for_axis(7, 3), kernel.for_axis(from, to))
   expect scale_in_runs(source, columns, rows, min(runs, to))
     == scale_in_runs(source, columns, rows, 1)

@@ -1,16 +1,10 @@
 import lanczos { Dimensions, Image, Layout }
-import ./pictures { Noise, Small, noisy, painted, white_if }
+import ./helpers/levels { expect_near }
+import ./helpers/pictures { Noise, Small, noisy, painted, white_if }
 import ./reference
 
-// Half a level of this is the rounding to a byte. README.md accounts for the rest. It allows more
-// at a great reduction, but only a picture like the one in tolerance.tests needs that.
-const tolerance = 0.75
-
 fn expect_near_reference(source: Image, target: Dimensions) {
-  levels = lanczos.scale(source, target).pixels
-  exact = reference.scale(source, target)
-  expect levels.size == exact.size
-  for at, level in levels { expect (F64(level) - exact[at]).abs() <= tolerance }
+  expect_near(lanczos.scale(source, target).pixels, reference.scale(source, target))
 }
 
 test "noise matches the reference" (

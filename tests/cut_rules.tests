@@ -2,8 +2,9 @@
 
 import lanczos { Area, Cut, Dimensions, Edges, Image, Layout, Reduction, Turn }
 import random { Rng }
-import ./cutting { cut_one, cut_up, exactly, expect_near, reduced }
-import ./pictures { Noise, Small, copied, flat, noisy, painted, turned }
+import ./helpers/cuts as cutting { cut_one, cut_up, exactly, reduced }
+import ./helpers/levels { expect_near }
+import ./helpers/pictures { Noise, Small, copied, flat, noisy, painted, turned }
 import ./plain
 import ./reference
 

@@ -1,8 +1,9 @@
 // The cases that the owner gave for cuts.
 
 import lanczos { Area, BadArea, Cut, Dimensions, Edges, Image, Turn }
-import ./cutting { cut_one, cut_up, exactly, expect_near, expect_refused }
-import ./pictures { copied, flat, noisy, painted, turned, white_if }
+import ./helpers/cuts as cutting { cut_one, cut_up, exactly, expect_refused }
+import ./helpers/levels { expect_near }
+import ./helpers/pictures { copied, flat, noisy, painted, turned, white_if }
 
 test "four turns of one area come out in the list's order" {
   edges = each(Edges.all)

@@ -1,6 +1,6 @@
 import lanczos { Dimensions, Image, scale }
 import ../demo/engravings { hairlines, stamp }
-import ./pictures { painted, white_if }
+import ./helpers/pictures { painted, white_if }
 import ./reference { level_of, light_of }
 
 // The level of the flat gray that gives off as much light as the picture.

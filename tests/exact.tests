@@ -3,7 +3,7 @@
 import lanczos { Dimensions, Image, Layout, Scaler }
 import ../demo/engravings { stamp }
 import ../src/kernel { Kernel, Span }
-import ./pictures { Noise, Small, noisy }
+import ./helpers/pictures { LongSide, Noise, Small, noisy }
 import ./plain
 
 fn expect_same_as_plain(source: Image, target: Dimensions) {
@@ -39,8 +39,6 @@ test "so does a long, thin picture, either way up" {
   expect_same_as_plain(noisy(Dimensions(3, from), layout, :any_level, 2), Dimensions(2, to))
 }
 
-type Length = Int where 1 <= it <= 3000
-
 fn as_plain(kernels: [Kernel]) -> List<plain.Kernel> {
   kernels.map(each_kernel => plain.Kernel {
     first: each_kernel.first,
@@ -52,7 +50,7 @@ fn expect_plain_weights(source: Int, target: Int) {
   expect as_plain(kernel.for_axis(source, target)) == plain.kernels(source, target)
 }
 
-test "the weights are the plain filter's, to the last bit" (source: Length, target: Length) {
+test "the weights are the plain filter's, to the last bit" (source: LongSide, target: LongSide) {
   expect_plain_weights(source, target)
 }
 
@@ -66,7 +64,7 @@ test "and of kernels that reach thousands of pixels past the edges" {
   expect_plain_weights(5000, each(1, 2, 7))
 }
 
-test "and of a span in place" (before: u8, length: Length, after: u8, target: Length) {
+test "and of a span in place" (before: u8, length: LongSide, after: u8, target: LongSide) {
   span = Span { size: before + length + after, start: before, length, target }
   expect as_plain(kernel.in_place(span))
     == plain.kernels_in_place(span.size, before, length, target)

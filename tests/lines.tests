@@ -1,7 +1,7 @@
 // Rule 2 in NOTES.md, right up to its limit, and the coarser lines that it leaves out.
 
 import lanczos { Dimensions, Image, scale }
-import ./pictures { painted, turned, white_if }
+import ./helpers/pictures { painted, turned, white_if }
 import ./reference { level_of, light_of }
 
 // Of every `pitch` pixels, the last `white` are white.

@@ -5,7 +5,7 @@
 import lanczos { Area, Cut, Dimensions, Image, Reduction }
 import math { pi }
 import ../src/light
-import ./pictures { copied, turned }
+import ./helpers/pictures { copied, turned }
 
 const one = 1 << 30
 

@@ -1,8 +1,9 @@
 // The cases that the owner gave for reductions, and those at their limits.
 
 import lanczos { Area, BadReduction, Cut, Dimensions, Edges, Image, Reduction }
-import ./cutting { cut_one, cut_up, exactly, expect_near, expect_refused, reduced }
-import ./pictures { copied, flat, noisy, painted, turned }
+import ./helpers/cuts { cut_one, cut_up, exactly, expect_refused, reduced }
+import ./helpers/levels { expect_near }
+import ./helpers/pictures { copied, flat, noisy, painted, turned }
 
 test "a reduction is from 1 to 4,000" {
   factor = each(1, 8, 4000)

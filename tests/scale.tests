@@ -1,6 +1,5 @@
 import lanczos { Dimensions, Layout, scale, thumbnail }
-import random
-import ./pictures { Small, flat, painted, white_if }
+import ./helpers/pictures { Small, flat, noisy, painted, white_if }
 
 test "a flat color is the same at any size" (
   from: Small,
@@ -21,8 +20,7 @@ test "every flat gray survives an uneven reduction" {
 }
 
 test "a picture is unchanged at its own size" (size: Small, layout: Layout, seed: u32) {
-  var rng = random.new(seed)
-  noise = painted(size.dimensions(), layout, (_, _, _) => u8(rng.below(256)))
+  noise = noisy(size.dimensions(), layout, :any_level, seed)
   expect scale(noise, size.dimensions()).pixels == noise.pixels
 }
 

@@ -4,7 +4,7 @@
 import lanczos { Dimensions }
 import ../src/kernel { Kernel, Side, Span, max_side, one }
 import ../src/light { from_level, to_level, white }
-import ./pictures { painted, white_if }
+import ./helpers/pictures { LongSide, painted, white_if }
 import ./reference { level_of, light_of }
 
 // README.md's tolerance, where neither side shrinks by more than `reduction` to 1.
@@ -83,16 +83,14 @@ test "every entry of the two tables is sRGB's, rounded" {
   }
 }
 
-type Length = Int where 1 <= it <= 4000
-
 test "no picture of ordinary sizes can miss the tolerance" (
-  widths: (Length, Length),
-  heights: (Length, Length),
+  widths: (LongSide, LongSide),
+  heights: (LongSide, LongSide),
 ) {
   expect_within_tolerance(Axis(widths.0, widths.1), Axis(heights.0, heights.1))
 }
 
-test "nor can a cut in place" (before: u8, length: Length, after: u16, target: Length) {
+test "nor can a cut in place" (before: u8, length: LongSide, after: u16, target: LongSide) {
   span = Span { size: before + length + after, start: before, length, target }
   axis = Axis.of(kernel.in_place(span), span)
   expect_within_tolerance(axis, each(axis, Axis(6, 7)))

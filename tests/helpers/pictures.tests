@@ -1,9 +1,14 @@
-// Small pictures for the tests to scale.
+// Sizes for the tests to draw from, and pictures for them to scale.
 
 import lanczos { Area, Dimensions, Image, Layout }
 import random
 
+// Short sides are few enough pixels for the slow filters. Medium ones have room for several blocks
+// of rows. Long ones are for tests of one axis's weights, which make no picture.
 pub type ShortSide = Int where 1 <= it <= 48
+pub type MediumSide = Int where 1 <= it <= 100
+pub type LongSide = Int where 1 <= it <= 4000
+
 pub data Small { width: ShortSide, height: ShortSide }
 
 pub fn Small.dimensions(self) -> Dimensions { Dimensions { width: @width, height: @height } }

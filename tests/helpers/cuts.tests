@@ -27,8 +27,3 @@ pub fn expect_refused(scan: Image, cuts: [Cut], place: Int) {
   expect lanczos.cut_up(scan, cuts) fails BadArea(found) and found == refusal
   expect Cutter(scan.dimensions, cuts, scan.layout) fails BadArea(found) and found == refusal
 }
-
-pub fn expect_near(levels: [u8], exact: [F64]) {
-  expect levels.size == exact.size
-  for at, level in levels { expect (F64(level) - exact[at]).abs() <= 0.75 }
-}
