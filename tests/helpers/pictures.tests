@@ -29,6 +29,16 @@ pub fn flat(dimensions: Dimensions, layout: Layout, color: [u8]) -> Image {
   painted(dimensions, layout, (_, _, channel) => color[channel])
 }
 
+// A gray picture that holds 10, 20, 30 and so on, a row after another.
+pub fn numbered(dimensions: Dimensions) -> Image {
+  painted(dimensions, :gray, (x, y, _) => u8(10 * (y * dimensions.width + x + 1)))
+}
+
+// Twelve levels with no pattern, so that it shows which of them a cut has read.
+pub fn uneven_row() -> Image {
+  Image(Dimensions(12, 1), :gray, [0, 255, 0, 0, 255, 255, 40, 200, 90, 255, 0, 128])
+}
+
 pub fn copied(picture: Image, area: Area) -> Image {
   painted(
     Dimensions { width: area.width, height: area.height },
