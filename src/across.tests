@@ -39,7 +39,12 @@ fn expect_exact(kernels: [Kernel], width: Int, layout: Layout, level: fn(Int, In
 
 type Width = Int where 1 <= it <= 300
 
-test "the sums are exact" (source: Width, target: Width, layout: Layout, seed: u32) {
+test "the sums of the pass across are exact" (
+  source: Width,
+  target: Width,
+  layout: Layout,
+  seed: u32,
+) {
   var rng = random.new(seed)
   expect_exact(kernel.for_axis(source, target), source, layout, (_, _) => u8(rng.below(256)))
 }
@@ -66,7 +71,7 @@ test "the rows that give a kernel its largest sums don't overflow them" {
   for column in kernel.for_axis(source, 10) { expect_extremes_exact(column, layout) }
 }
 
-test "nor do those of a very long kernel" {
+test "the rows that give a very long kernel its largest sums don't overflow them" {
   expect_extremes_exact(kernel.for_axis(each(19_000, 40_000), 1)[0], each(Layout.all))
 }
 

@@ -29,7 +29,7 @@ test "a row of the wrong size is refused above, in or below a cut, and leaves no
   expect cutter.finish()[0].pixels == [9, 9, 9]
 }
 
-test "a row too many is refused, and leaves no trace" {
+test "a Cutter refuses a row too many, which leaves no trace" {
   var cutter = Cutter(Dimensions(2, 3), [to_one_pixel(Area(0, 2, 2, 1), :in_place)], :gray)
   cutter.add_flat_rows(3)
   expect cutter.add_row([255, 255]) fails WrongRowCount { expected: 3, found: 4 }

@@ -20,7 +20,10 @@ test "the kernels of every short axis sum to one and cover it in order" {
   }
 }
 
-test "so do those of longer axes" (source: LongSide, target: LongSide) {
+test "the kernels of a long axis sum to one and cover it in order" (
+  source: LongSide,
+  target: LongSide,
+) {
   expect_sound_axis(source, target)
 }
 

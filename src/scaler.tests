@@ -26,7 +26,7 @@ test "a row of the wrong size is refused, and leaves no trace" {
   expect scaler.finish().pixels == [9]
 }
 
-test "a row too many is refused, and leaves no trace" {
+test "a Scaler refuses a row too many, which leaves no trace" {
   var scaler = gray_scaler(1, 1)
   scaler.add_row([9, 9])
   expect scaler.add_row([255, 255]) fails WrongRowCount { expected: 1, found: 2 }

@@ -45,11 +45,11 @@ test "the pixels are the same however many strips and batches there are" (
   expect_same_as_whole(source, Dimensions(to.0, to.1), min(count, to.0), blocks)
 }
 
-test "and when the output is joined in several goes" {
+test "strips give the whole scan's pixels when the output is joined in several goes" {
   expect_same_as_whole(noisy(Dimensions(90, 70), :rgb, :any_level, 1), Dimensions(1030, 260), 8, 1)
 }
 
-test "and when the kernels start and end partway down" (
+test "strips give the whole scan's pixels when the kernels start and end partway down" (
   start: u8,
   length: MediumSide,
   target: MediumSide,

@@ -1,3 +1,5 @@
+// Compares `scale` with the floating-point filter, within the tolerance.
+
 import lanczos { Dimensions, Image, Layout }
 import ./helpers/levels { expect_near }
 import ./helpers/pictures { Noise, Small, noisy, painted, white_if }

@@ -32,7 +32,7 @@ test "a stamp comes out as in the plain filter" {
   }
 }
 
-test "so does a long, thin picture, either way up" {
+test "a long, thin picture comes out as in the plain filter, either way up" {
   layout = each(Layout.all)
   (from, to) = each((3000, 1), (3000, 57), (1500, 420), (700, 699), (3, 500))
   expect_same_as_plain(noisy(Dimensions(from, 3), layout, :any_level, 1), Dimensions(to, 2))
@@ -54,17 +54,22 @@ test "the weights are the plain filter's, to the last bit" (source: LongSide, ta
   expect_plain_weights(source, target)
 }
 
-test "and so are those of every short axis" {
+test "the weights of every short axis are the plain filter's" {
   for source in 1..=20 {
     for target in 1..=20 { expect_plain_weights(source, target) }
   }
 }
 
-test "and of kernels that reach thousands of pixels past the edges" {
+test "the weights are the plain filter's where kernels reach thousands of pixels past the edges" {
   expect_plain_weights(5000, each(1, 2, 7))
 }
 
-test "and of a span in place" (before: u8, length: LongSide, after: u8, target: LongSide) {
+test "the weights of a span in place are the plain filter's" (
+  before: u8,
+  length: LongSide,
+  after: u8,
+  target: LongSide,
+) {
   span = Span { size: before + length + after, start: before, length, target }
   expect as_plain(kernel.in_place(span))
     == plain.kernels_in_place(span.size, before, length, target)

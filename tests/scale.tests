@@ -1,3 +1,5 @@
+// What `scale` and `thumbnail` promise of flat colors, overshoot and sizes.
+
 import lanczos { Dimensions, Layout, scale, thumbnail }
 import ./helpers/pictures { Small, flat, noisy, painted, white_if }
 

@@ -90,13 +90,18 @@ test "no picture of ordinary sizes can miss the tolerance" (
   expect_within_tolerance(Axis(widths.0, widths.1), Axis(heights.0, heights.1))
 }
 
-test "nor can a cut in place" (before: u8, length: LongSide, after: u16, target: LongSide) {
+test "no cut in place can miss the tolerance" (
+  before: u8,
+  length: LongSide,
+  after: u16,
+  target: LongSide,
+) {
   span = Span { size: before + length + after, start: before, length, target }
   axis = Axis.of(kernel.in_place(span), span)
   expect_within_tolerance(axis, each(axis, Axis(6, 7)))
 }
 
-test "nor can one at a great reduction, across, down or both" {
+test "no picture can miss the tolerance at a great reduction, across, down or both" {
   set_time_limit(120s)
 
   // The first has the greatest gain. Seven pixels are the fewest with a kernel that's not mirrored.
