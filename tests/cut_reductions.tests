@@ -84,6 +84,21 @@ test "alone, a reduced cut is the same whatever lies past its area" {
   expect cut_one(scan, reduced(Area(1, 0, 7, 1), 3)).pixels == [140, 213, 163]
 }
 
+test "a reduced cut takes in pixels before its turn, along just the side that has room" {
+  (scan, area) = (numbered(Dimensions(5, 4)), Area(0, 1, 3, 3))
+  upright = [
+    reduced(area, 2, :in_place),
+    exactly(Area(0, 1, 4, 3), 2, 2, :in_place),
+    reduced(area, 2),
+  ]
+  found = cut_up(scan, upright.map(cut => Cut { ..cut, turn: :three_quarters }))
+
+  expect found.all(picture => picture.dimensions == Dimensions(2, 2))
+  expect_near(found[0].pixels, [97.25, 175.31, 74.82, 152.30])
+  expect found[0] == found[1]
+  expect_near(found[2].pixels, [83.61, 167.42, 66.38, 151.03])
+}
+
 test "a reduced cut in place has the bytes of that part of the scaled scan" {
   scan = noisy(Dimensions(100, 60), :rgb, :any_level, 2)
   piece = copied(lanczos.scale(scan, Dimensions(25, 15)), Area(2, 1, 11, 6))
@@ -109,6 +124,13 @@ test "the greatest reduction matches the reference, whether or not the scan has 
   found = cut_one(scan, reduced(area, 4000, :in_place))
   target = Dimensions(area.width.ceil_div(4000), area.height.ceil_div(4000))
   expect_near(found.pixels, reference.scale_in_place(scan, taken, target))
+}
+
+test "the last pixel of the longest side comes out as itself at the greatest reduction" {
+  last = 1_048_575
+  scan = painted(Dimensions(last + 1, 1), :gray, (x, _, _) => if x == last { 200 } else { 0 })
+  expect cut_one(scan, reduced(Area(last, 0, 1, 1), 4000, each(Edges.all)))
+    == flat(Dimensions(1, 1), :gray, [200])
 }
 
 test "a reduced area that's empty or partly outside the scan is refused, and not trimmed" {

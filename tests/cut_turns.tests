@@ -1,8 +1,8 @@
 // A cut's turn, and what it means for the cut's size.
 
 import lanczos { Area, Cut, Dimensions, Edges, Image, Turn }
-import ./helpers/cuts { cut_up, exactly }
-import ./helpers/pictures { noisy, numbered, turned }
+import ./helpers/cuts { cut_one, cut_up, exactly }
+import ./helpers/pictures { flat, noisy, numbered, turned }
 
 test "four turns of one area come out in the list's order" {
   edges = each(Edges.all)
@@ -29,4 +29,10 @@ test "a size describes the picture after its turn" {
 
   expect found[0].dimensions == Dimensions(150, 100) and found[1].dimensions == Dimensions(67, 100)
   expect found[2].dimensions == Dimensions(30, 90) and found[2] == turned(found[3], 1)
+}
+
+test "a thin area that's turned keeps one pixel across its frame" {
+  scan = flat(Dimensions(1000, 1), :gray, [90])
+  cut = Cut { area: Area(0, 0, 1000, 1), size: :frame(Dimensions(10, 10)), turn: :quarter }
+  expect cut_one(scan, cut) == flat(Dimensions(1, 10), :gray, [90])
 }

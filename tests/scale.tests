@@ -55,3 +55,13 @@ test "a thumbnail keeps its shape, and is never enlarged" {
   expect thumbnail(scan, Dimensions(15, 15)).dimensions == Dimensions(15, 10)
   expect thumbnail(scan, Dimensions(100, 100)).dimensions == Dimensions(60, 40)
 }
+
+test "a thumbnail's side that falls halfway is rounded up" {
+  (scan, expected) = each(
+    (Dimensions(8, 5), Dimensions(4, 3)),
+    (Dimensions(5, 8), Dimensions(3, 4)),
+    (Dimensions(8, 3), Dimensions(4, 2)),
+  )
+
+  expect thumbnail(flat(scan, :gray, [7]), Dimensions(4, 4)).dimensions == expected
+}
