@@ -29,8 +29,8 @@ table Split | pairs: Int {
 
 inline fn low_bits(pairs: Int) -> Int { 17 - pairs.bit_width() }
 
-// The kernels of a run of output columns, laid out for the pass across. All of them are padded with
-// zeros to the same number of steps, so that the loop's branches are easy to predict.
+// The kernels of some neighboring output columns, laid out for the pass across. All of them are
+// padded with zeros to the same number of steps, so that the loop's branches are easy to predict.
 pub type Columns {
   pub readonly kernels: ProofOnly<List<Kernel>>,
   plan: Plan,
@@ -82,7 +82,7 @@ pub spec fn Columns.has_window(self, window: Window) -> Bool {
   window.ring.size == @plan.ring_size() + ring_margin
 }
 
-// What all of a run's columns have in common.
+// What the columns that are laid out together have in common.
 data Plan {
   layout: Layout,
   split: Split,
@@ -93,7 +93,7 @@ data Plan {
 }
 
 // Returns the number of pairs that each kernel is padded to.
-fn Plan.span(self) -> Int { @steps * @split.pairs }
+fn Plan.padded_pairs(self) -> Int { @steps * @split.pairs }
 
 type Count = Int where 1 <= it < 1 << 24
 
@@ -118,7 +118,7 @@ pub fn Columns.new(kernels: [Kernel], layout: Layout) -> Columns {
 
   plan = Plan(kernels, layout)
   var couples = List<Couple>(), weights = List<PairWeights>()
-  weights.reserve_exact(kernels.size.round_up(2) * plan.span())
+  weights.reserve_exact(kernels.size.round_up(2) * plan.padded_pairs())
   for x in 0..kernels.size.ceil_div(2) {
     (left, right) = (kernels[2 * x], kernels[min(2 * x + 1, kernels.size - 1)])
     prove plan.has_room(kernel_of(kernels, x, 0), kernel_of(kernels, x, 1))
@@ -167,13 +167,13 @@ fn Plan.new(kernels: [Kernel], layout: Layout) -> Plan {
 
   split = best_split(kernels, longest)
   steps = longest.ceil_div(split.pairs)
-  span = steps * split.pairs
+  padded_pairs = steps * split.pairs
   Plan {
     layout,
     split,
     steps,
     first_chunk: kernels[0].first / 2 * layout.channels / chunk_size,
-    ring_chunks: ((span + widest_gap) * layout.channels).ceil_div(chunk_size) + 1,
+    ring_chunks: ((padded_pairs + widest_gap) * layout.channels).ceil_div(chunk_size) + 1,
   }
 }
 
@@ -226,7 +226,7 @@ fn Plan.couple(self, left: Kernel, right: Kernel) -> Couple {
 
   Couple {
     places: [@place_of(left), @place_of(right)],
-    chunk_end: u32(((right.first / 2 + @span()) * @layout.channels).ceil_div(chunk_size)),
+    chunk_end: u32(((right.first / 2 + @padded_pairs()) * @layout.channels).ceil_div(chunk_size)),
   }
 }
 
@@ -239,10 +239,10 @@ fn Plan.add_weights(self, left: Kernel, right: Kernel, edit weights: List<PairWe
   spec start = old weights.size
 
   proved require suits(left, @split.pairs) and suits(right, @split.pairs)
-  claim weights.size == start + 2 * @span() and weights[..start] == old weights
+  claim weights.size == start + 2 * @padded_pairs() and weights[..start] == old weights
   claim are_couple_weights(weights[start..], left, right, @split.pairs)
 
-  for pair in 0..@span() {
+  for pair in 0..@padded_pairs() {
     invariant weights.size == start + 2 * pair and weights[..start] == old weights
 
     weights.push(pair_weights(left, pair, @split))
@@ -319,17 +319,17 @@ simd fn filter_tile<channels, pairs>(
     }
 
     weights = columns.weights.chunk(first + x, 2 * pairs * columns.plan.steps)
-    spec job = Job { ring: window.ring, couple, weights }
+    spec inputs = CoupleInputs { ring: window.ring, couple, weights }
     proof {
       (left, right) =
         (kernel_of(columns.kernels, first + x, 0), kernel_of(columns.kernels, first + x, 1))
-      prove weights == nth_chunk(columns.weights, first + x, 2 * columns.plan.span()) by {
+      prove weights == nth_chunk(columns.weights, first + x, 2 * columns.plan.padded_pairs()) by {
         unfold nth_chunk
       }
 
       couple_is_next(columns, first + x)
       low_parts_are_small<pairs>(weights, left, right)
-      ring_has_couple<channels>(columns.plan, window, block, job, left, right)
+      ring_has_couple<channels>(columns.plan, window, block, inputs, left, right)
     }
 
     sums = filter_couple<channels, pairs>(window.ring, couple, weights, columns.carry_factor)
@@ -338,7 +338,7 @@ simd fn filter_tile<channels, pairs>(
         columns.has_lights(block, start + done, tile[done])
       }
 
-      proof sum_is_filtered<channels, pairs>(columns, block, job, first + x, at, sums[at])
+      proof sum_is_filtered<channels, pairs>(columns, block, inputs, first + x, at, sums[at])
       tile[2 * channels * x + at] = sums[at]
     }
   }
@@ -368,7 +368,7 @@ inline fn filter_couple<channels, pairs>(
   weights: [PairWeights],
   carry_factor: i32,
 ) -> [Lanes; 2 * channels] {
-  spec job = Job { ring, couple, weights }
+  spec inputs = CoupleInputs { ring, couple, weights }
 
   proved require weights.size > 0 and weights.size % (2 * pairs) == 0
   proved require has_small_low_parts<pairs>(weights) and carry_factor == 1 << (32 - low_bits(pairs))
@@ -379,7 +379,7 @@ inline fn filter_couple<channels, pairs>(
   }
 
   claim never panics
-  claim every sum in 0..2 * channels { is_exact<channels, pairs>(job, sum, result[sum]) }
+  claim every sum in 0..2 * channels { is_exact<channels, pairs>(inputs, sum, result[sum]) }
 
   // A low sum starts each step from 1 to 65,536 below zero, which leaves just room for the largest
   // step. `odd` starts with what that takes away in all, and with a half for the rounding.
@@ -392,14 +392,14 @@ inline fn filter_couple<channels, pairs>(
   ring_size = ring.size - ring_margin
   var places = [Int(couple.places[0]), Int(couple.places[1])], at: Size = 0
   spec var done = 0
-  proof nothing_is_summed<channels, pairs>(job, low, even, odd)
+  proof nothing_is_summed<channels, pairs>(inputs, low, even, odd)
   loop {
     invariant 0 <= done and done % pairs == 0 and at == 2 * done and at < weights.size
     invariant every s in 0..2 {
       places[s] == around(couple.places[s] + done * channels, ring_size)
     }
 
-    invariant are_summed<channels, pairs>(job, done, (0, 0, 0), low, even, odd)
+    invariant are_summed<channels, pairs>(inputs, done, (0, 0, 0), low, even, odd)
 
     step = weights[at..at + 2 * pairs]
     for side in 0..2 {
@@ -410,19 +410,19 @@ inline fn filter_couple<channels, pairs>(
         )
       }
 
-      invariant are_summed<channels, pairs>(job, done, (side, 0, 0), low, even, odd)
+      invariant are_summed<channels, pairs>(inputs, done, (side, 0, 0), low, even, odd)
 
       lights = ring[places[side]..places[side] + pairs * channels]
       for pair in 0..pairs {
-        invariant are_summed<channels, pairs>(job, done, (side, pair, 0), low, even, odd)
+        invariant are_summed<channels, pairs>(inputs, done, (side, pair, 0), low, even, odd)
 
         for channel in 0..channels {
-          invariant are_summed<channels, pairs>(job, done, (side, pair, channel), low, even, odd)
+          invariant are_summed<channels, pairs>(inputs, done, (side, pair, channel), low, even, odd)
 
           sum = side * channels + channel
           pair_lights = lights[pair * channels + channel]
           proof pairs_are_added<channels, pairs>(
-            job,
+            inputs,
             side,
             channel,
             done,
@@ -449,11 +449,11 @@ inline fn filter_couple<channels, pairs>(
 
     for sum in 0..2 * channels {
       invariant every s in 0..sum {
-        is_summed<channels, pairs>(job, s, done + pairs, 0, low[s], even[s], odd[s])
+        is_summed<channels, pairs>(inputs, s, done + pairs, 0, low[s], even[s], odd[s])
       }
 
       proof lanes_carry<channels, pairs>(
-        job,
+        inputs,
         sum,
         done,
         low[sum],
@@ -471,7 +471,15 @@ inline fn filter_couple<channels, pairs>(
   var sums = [[i32(0); block_rows]; 2 * channels]
   for sum in 0..2 * channels {
     sums[sum] = rounded_lanes<pairs>(low[sum], even[sum], odd[sum])
-    proof lanes_are_exact<channels, pairs>(job, sum, done, low[sum], even[sum], odd[sum], sums[sum])
+    proof lanes_are_exact<channels, pairs>(
+      inputs,
+      sum,
+      done,
+      low[sum],
+      even[sum],
+      odd[sum],
+      sums[sum],
+    )
   }
 
   sums

@@ -14,14 +14,14 @@ pub type Cutter {
   jobs: List<Job>,
   // The cuts that the rows haven't reached. The next one that they will is last.
   ahead: List<Start>,
-  running: List<Run> = [],
+  active: List<ActiveCut> = [],
   // Each cut's picture, once the rows have passed it.
   pictures: List<Image?>,
 }
   claim are_right(@pictures, before_batch(@jobs, @feed))
   claim every job in @jobs { job.is_for(@feed.source) }
   claim every start in @ahead { start.is_ahead(@jobs, @feed.top) } and is_by_row(@ahead)
-  claim every run in @running { run.is_at(before_batch(@jobs, @feed)) }
+  claim every entry in @active { entry.is_at(before_batch(@jobs, @feed)) }
 
   // The last batch isn't left waiting.
   claim @feed.rows_added < @feed.source.height or @feed.top == @feed.source.height
@@ -32,7 +32,8 @@ pub spec fn Cutter.added(self) -> [List<u8>] { @feed.added() }
 // The cut at `place` in the list reads no row above `row`.
 data Start { place: Size, row: Size }
 
-type Run { place: Size, stage: Stage = :reached }
+// A cut that the rows have reached, and whose picture hasn't been collected.
+type ActiveCut { place: Size, stage: Stage = :reached }
 type Stage = reached | filtering(Strips) | finished(Image)
 
 // It fails if any cut's area is empty or isn't all inside the scan.
@@ -72,81 +73,85 @@ pub fn Cutter.add_row(edit self, row: [u8]) fails WrongByteCount | WrongRowCount
   @feed.add_row(row)
   if not @feed.has_batch() { return }
 
-  start_reached(edit @ahead, edit @running, @feed, proof_only(@jobs))
-  advance_all(edit @running, @jobs, @feed)
+  start_reached(edit @ahead, edit @active, @feed, proof_only(@jobs))
+  advance_all(edit @active, @jobs, @feed)
   proof pictures_stay_right(@pictures, @jobs, @feed)
-  collect_finished(edit @running, edit @pictures, proof_only(past_batch(@jobs, @feed)))
+  collect_finished(edit @active, edit @pictures, proof_only(past_batch(@jobs, @feed)))
   @feed.next_batch()
 }
 
 fn start_reached(
   edit ahead: List<Start>,
-  edit running: List<Run>,
-  rows: Feed,
+  edit active: List<ActiveCut>,
+  feed: Feed,
   jobs: ProofOnly<List<Job>>,
 ) {
-  proved require every start in ahead { start.is_ahead(jobs, rows.top) } and is_by_row(ahead)
-  proved require every run in running { run.is_at(before_batch(jobs, rows)) }
-  claim every start in ahead { start.is_ahead(jobs, rows.rows_added) } and is_by_row(ahead)
-  claim every run in running { run.is_at(before_batch(jobs, rows)) }
+  proved require every start in ahead { start.is_ahead(jobs, feed.top) } and is_by_row(ahead)
+  proved require every entry in active { entry.is_at(before_batch(jobs, feed)) }
+  claim every start in ahead { start.is_ahead(jobs, feed.rows_added) } and is_by_row(ahead)
+  claim every entry in active { entry.is_at(before_batch(jobs, feed)) }
 
-  while ahead.last() is some(next) and next.row < rows.rows_added {
+  while ahead.last() is some(next) and next.row < feed.rows_added {
     decreases ahead.size
 
-    running.push(Run { place: next.place })
+    active.push(ActiveCut { place: next.place })
     _ = ahead.pop()
   }
 }
 
-fn advance_all(edit running: [Run], jobs: [Job], rows: Feed) {
-  proved require has_new_batch(rows) and every job in jobs { job.is_for(rows.source) }
-  proved require every run in running { run.is_at(before_batch(jobs, rows)) }
-  claim every run in running { run.is_at(past_batch(jobs, rows)) }
+fn advance_all(edit active: [ActiveCut], jobs: [Job], feed: Feed) {
+  proved require has_new_batch(feed) and every job in jobs { job.is_for(feed.source) }
+  proved require every entry in active { entry.is_at(before_batch(jobs, feed)) }
+  claim every entry in active { entry.is_at(past_batch(jobs, feed)) }
 
-  running.parallel_each((_, edit run) => {
-    run.stage = replace(edit run.stage, :reached).after_batch(jobs[run.place], rows)
+  active.parallel_each((_, edit entry) => {
+    entry.stage = replace(edit entry.stage, :reached).after_batch(jobs[entry.place], feed)
   })
 }
 
 // A small cut goes through all of its stages in one call. So however many of those a batch has,
 // only a few hold a band at once.
-fn Stage.after_batch(take self, job: Job, rows: Feed) -> Stage {
-  proved require has_new_batch(rows) and job.is_for(rows.source)
-  proved require @is_at(job, rows.layout, rows.passed)
-  claim result.is_at(job, rows.layout, rows.added())
+fn Stage.after_batch(take self, job: Job, feed: Feed) -> Stage {
+  proved require has_new_batch(feed) and job.is_for(feed.source)
+  proved require @is_at(job, feed.layout, feed.passed)
+  claim result.is_at(job, feed.layout, feed.added())
 
-  var parts = match take self {
-    :reached => new_strips(job, rows)
+  var strips = match take self {
+    :reached => new_strips(job, feed)
     :filtering(started) => started
     :finished(picture) => {
-      proof picture_stays_right(job, rows, picture)
+      proof picture_stays_right(job, feed, picture)
       return :finished(picture)
     }
   }
 
-  parts.add_rows(rows.waiting(), rows.top, rows.rows_added)
-  if not parts.is_finished() { return :filtering(parts) }
-  :finished(job.finish(rows.layout, parts.finish()))
+  strips.add_rows(feed.waiting(), feed.top, feed.rows_added)
+  if not strips.is_finished() { return :filtering(strips) }
+  :finished(job.finish(feed.layout, strips.finish()))
 }
 
-fn new_strips(job: Job, rows: Feed) -> Strips {
-  proved require job.is_for(rows.source) and Stage.reached.is_at(job, rows.layout, rows.passed)
-  claim are_for(result, job, rows.layout, rows.passed)
+fn new_strips(job: Job, feed: Feed) -> Strips {
+  proved require job.is_for(feed.source) and Stage.reached.is_at(job, feed.layout, feed.passed)
+  claim are_for(result, job, feed.layout, feed.passed)
 
   count = strips.count_for(job.target())
-  Strips(job.columns(), job.rows(), rows.source.width, rows.layout, count, rows.passed)
+  Strips(job.columns(), job.rows(), feed.source.width, feed.layout, count, feed.passed)
 }
 
-fn collect_finished(edit running: List<Run>, edit pictures: [Image?], now: ProofOnly<Progress>) {
-  proved require every run in running { run.is_at(now) } and are_right(pictures, now)
-  claim every run in running { run.is_at(now) } and are_right(pictures, now)
+fn collect_finished(
+  edit active: List<ActiveCut>,
+  edit pictures: [Image?],
+  now: ProofOnly<Progress>,
+) {
+  proved require every entry in active { entry.is_at(now) } and are_right(pictures, now)
+  claim every entry in active { entry.is_at(now) } and are_right(pictures, now)
 
-  runs = replace(edit running, [])
-  for run in take runs {
-    Run { place, stage } = take run
+  entries = replace(edit active, [])
+  for entry in take entries {
+    ActiveCut { place, stage } = take entry
     match take stage {
       :finished(picture) => pictures[place] = picture
-      unfinished => running.push(Run { place, stage: unfinished })
+      unfinished => active.push(ActiveCut { place, stage: unfinished })
     }
   }
 }

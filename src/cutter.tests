@@ -36,15 +36,15 @@ test "a Cutter refuses a row too many, which leaves no trace" {
   expect cutter.finish()[0].pixels == [9]
 }
 
-test "a cut runs only from the first batch that it reads to the last" {
+test "a cut is active only from the first batch that it reads to the last" {
   // A batch is 16 rows. The second cut reads from row 15 up to row 75.
   area = Area(5, 40, 10, 10)
   var cutter =
     Cutter(Dimensions(8192, 96), [to_one_pixel(area), to_one_pixel(area, :in_place)], :gray)
-  running = List.filled_by(6, _ => {
+  active = List.filled_by(6, _ => {
     cutter.add_flat_rows(16)
-    cutter.running.map(run => run.place)
+    cutter.active.map(entry => entry.place)
   })
 
-  expect "{running}" == "[[1], [1], [1, 0], [1], [], []]"
+  expect "{active}" == "[[1], [1], [1, 0], [1], [], []]"
 }

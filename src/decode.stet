@@ -1,4 +1,4 @@
-// Converts 16 rows at once to light, and turns them so that each row has a lane of a vector.
+// Converts 16 rows at once to light, and transposes them so that each row has a lane of a vector.
 
 import ./grid
 import ./light

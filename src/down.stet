@@ -18,7 +18,7 @@ import ./model
 // the odd ones.
 const part_count = tile_size / 8
 
-// A tile that's been turned back into rows. Only a part's even lanes matter.
+// A tile that's been transposed back into rows. Only a part's even lanes matter.
 pub type TileRows = [[[i32; 16]; part_count]; block_rows]
 
 // The sums of a tile of one output row.
@@ -50,7 +50,7 @@ pub spec fn Shares.fit(self, band_size: Int, source_height: Int) -> Bool {
   }
 }
 
-pub simd fn turn(tile: Tile, edit rows: TileRows) {
+pub simd fn transpose(tile: Tile, edit rows: TileRows) {
   claim every y in 0..block_rows {
     every at in 0..tile_size { sample(rows[y], at) == tile[at][y] }
   }
@@ -60,7 +60,7 @@ pub simd fn turn(tile: Tile, edit rows: TileRows) {
     for x in 0..16 { columns[x] = tile[16 * third + x] }
     for y in 0..block_rows {
       invariant every done in 0..block_rows {
-        is_turned(tile, rows[done], done, if done < y { third + 1 } else { third })
+        is_transposed(tile, rows[done], done, if done < y { third + 1 } else { third })
       }
 
       var row = [i32(0); 16], odd = [i32(0); 16]
@@ -133,7 +133,7 @@ pub simd fn filter(
       rows[from - top..to - top],
       row.weights[from - row.first..to - row.first],
       edit sums,
-      proof_only(Span { lines, row, from }),
+      proof_only(Summing { lines, row, from }),
     )
 
     if to < row.end() {
@@ -170,11 +170,11 @@ inline fn add_rows(
   rows: [[[i32; 16]; part_count]],
   weights: [i32],
   edit sums: Sums,
-  span: ProofOnly<Span>,
+  summing: ProofOnly<Summing>,
 ) {
-  spec lines = span.lines
-  spec row = span.row
-  spec from = span.from
+  spec lines = summing.lines
+  spec row = summing.row
+  spec from = summing.from
 
   require rows.size == weights.size
   proved require lines.are_bounded() and lines.are_in(rows, from)

@@ -46,11 +46,11 @@ pub spec fn level(
 
   require 0 <= at < columns.size * layout.channels
 
-  nearest_level(filtered(down, column_lights(source, layout, columns, at)))
+  clamped_level(filtered(down, column_lights(source, layout, columns, at)))
 }
 
 // Overshoot stops at black or white, however far it goes.
-pub spec fn nearest_level(amount: Int) -> u8 {
+pub spec fn clamped_level(amount: Int) -> u8 {
   opaque
 
   claim if amount <= 0 { result == 0 }

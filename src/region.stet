@@ -127,7 +127,7 @@ pub fn Region.add_block(
     }
 
     columns.filter(block, u32(number), edit @window, edit tile)
-    down.turn(tile, edit tile_rows)
+    down.transpose(tile, edit tile_rows)
 
     spec (band_before, levels_before) = (@band, levels)
     edit band = @band.chunk(number, @band_rows)

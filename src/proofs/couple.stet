@@ -6,7 +6,7 @@
 part of across
 
 // What `filter_couple` was given.
-spec data Job { ring: List<Pairs>, couple: Couple, weights: List<PairWeights> }
+spec data CoupleInputs { ring: List<Pairs>, couple: Couple, weights: List<PairWeights> }
 
 // The exact sums of a lane's products with the weights' low parts, and with their high parts in a
 // step's even and odd pairs.
@@ -45,7 +45,7 @@ spec fn has_margin(ring: [Pairs]) -> Bool {
 }
 
 // The totals of the first `count` pairs, for row `y` of a couple's result `sum`.
-spec fn lane_totals<channels, pairs>(job: Job, sum: Int, y: Int, count: Int) -> Totals {
+spec fn lane_totals<channels, pairs>(inputs: CoupleInputs, sum: Int, y: Int, count: Int) -> Totals {
   opaque
 
   require 0 <= sum < 2 * channels, 0 <= y < block_rows
@@ -53,9 +53,9 @@ spec fn lane_totals<channels, pairs>(job: Job, sum: Int, y: Int, count: Int) -> 
 
   if count <= 0 { return Totals { low: 0, even: 0, odd: 0 } }
   (side, pair) = (sum / channels, count - 1)
-  lane_totals<channels, pairs>(job, sum, y, pair).plus(
-    ring_item(job.ring, job.couple.places[side] + pair * channels + sum % channels)[y],
-    job.weights.get(2 * pair + side) else PairWeights { high: 0, low: 0 },
+  lane_totals<channels, pairs>(inputs, sum, y, pair).plus(
+    ring_item(inputs.ring, inputs.couple.places[side] + pair * channels + sum % channels)[y],
+    inputs.weights.get(2 * pair + side) else PairWeights { high: 0, low: 0 },
     pair % pairs % 2 == 0,
   )
 }
@@ -126,24 +126,30 @@ spec fn is_one_step(start: Totals, now: Totals) -> Bool {
   65_536 - (1 << 31) <= now.low - start.low <= 1 << 31
 }
 
-proof fn step_has_room<channels, pairs>(job: Job, sum: Int, y: Int, done: Int, more: Int) {
+proof fn step_has_room<channels, pairs>(
+  inputs: CoupleInputs,
+  sum: Int,
+  y: Int,
+  done: Int,
+  more: Int,
+) {
   require 0 <= sum < 2 * channels, 0 <= y < block_rows, done >= 0, 0 <= more <= pairs
-  require has_small_low_parts<pairs>(job.weights)
+  require has_small_low_parts<pairs>(inputs.weights)
   decreases more
 
-  spec added = lane_totals<channels, pairs>(job, sum, y, done + more).low
-    - lane_totals<channels, pairs>(job, sum, y, done).low
+  spec added = lane_totals<channels, pairs>(inputs, sum, y, done + more).low
+    - lane_totals<channels, pairs>(inputs, sum, y, done).low
 
   claim -more * (32_767 << low_bits(pairs)) <= added <= more * (32_768 << low_bits(pairs))
 
   if more > 0 {
-    step_has_room<channels, pairs>(job, sum, y, done, more - 1)
+    step_has_room<channels, pairs>(inputs, sum, y, done, more - 1)
     low_products_are_small<pairs>(
       ring_item(
-        job.ring,
-        job.couple.places[sum / channels] + (done + more - 1) * channels + sum % channels,
+        inputs.ring,
+        inputs.couple.places[sum / channels] + (done + more - 1) * channels + sum % channels,
       )[y],
-      (job.weights.get(2 * (done + more - 1) + sum / channels)
+      (inputs.weights.get(2 * (done + more - 1) + sum / channels)
         else PairWeights { high: 0, low: 0 }).low,
     )
   }
@@ -228,7 +234,7 @@ spec fn added<channels, pairs>(sum: Int, side: Int, pair: Int, channel: Int) -> 
 
 // The accumulators of `sum` have the `done` pairs of the earlier steps, and `more` of this one.
 spec fn is_summed<channels, pairs>(
-  job: Job,
+  inputs: CoupleInputs,
   sum: Int,
   done: Int,
   more: Int,
@@ -245,9 +251,9 @@ spec fn is_summed<channels, pairs>(
       low[y],
       even[y],
       odd[y],
-      lane_totals<channels, pairs>(job, sum, y, done),
-      lane_totals<channels, pairs>(job, sum, y, done + more),
-      (job.weights.size / 2 - done) / pairs,
+      lane_totals<channels, pairs>(inputs, sum, y, done),
+      lane_totals<channels, pairs>(inputs, sum, y, done + more),
+      (inputs.weights.size / 2 - done) / pairs,
     )
   }
 }
@@ -255,7 +261,7 @@ spec fn is_summed<channels, pairs>(
 // All of a couple's accumulators have the `done` pairs of the earlier steps, and this step's up to
 // `next`, which is a side, a pair and a channel.
 spec fn are_summed<channels, pairs>(
-  job: Job,
+  inputs: CoupleInputs,
   done: Int,
   next: (Int, Int, Int),
   low: [Lanes; 2 * channels],
@@ -264,12 +270,12 @@ spec fn are_summed<channels, pairs>(
 ) -> Bool {
   every sum in 0..2 * channels {
     more = added<channels, pairs>(sum, next.0, next.1, next.2)
-    is_summed<channels, pairs>(job, sum, done, more, low[sum], even[sum], odd[sum])
+    is_summed<channels, pairs>(inputs, sum, done, more, low[sum], even[sum], odd[sum])
   }
 }
 
 proof fn nothing_is_summed<channels, pairs>(
-  job: Job,
+  inputs: CoupleInputs,
   low: [Lanes; 2 * channels],
   even: [Lanes; 2 * channels],
   odd: [Lanes; 2 * channels],
@@ -281,12 +287,13 @@ proof fn nothing_is_summed<channels, pairs>(
       low[sum][y] == -65_536
         and even[sum][y] == 0
         and odd[sum][y]
-          == ((job.weights.size / (2 * pairs)) << (16 - bits)) + (1 << (fraction_bits - bits - 1))
+          == ((inputs.weights.size / (2 * pairs)) << (16 - bits))
+            + (1 << (fraction_bits - bits - 1))
     }
   }
 
   claim every sum in 0..2 * channels {
-    is_summed<channels, pairs>(job, sum, 0, 0, low[sum], even[sum], odd[sum])
+    is_summed<channels, pairs>(inputs, sum, 0, 0, low[sum], even[sum], odd[sum])
   }
 
   unfold is_summed
@@ -295,7 +302,7 @@ proof fn nothing_is_summed<channels, pairs>(
 }
 
 proof fn pairs_are_added<channels, pairs>(
-  job: Job,
+  inputs: CoupleInputs,
   side: Int,
   channel: Int,
   done: Int,
@@ -305,15 +312,16 @@ proof fn pairs_are_added<channels, pairs>(
   odd: Lanes,
 ) {
   spec sum = side * channels + channel
-  spec lights = ring_item(job.ring, job.couple.places[side] + (done + pair) * channels + channel)
-  spec both = job.weights[2 * (done + pair) + side]
+  spec lights =
+    ring_item(inputs.ring, inputs.couple.places[side] + (done + pair) * channels + channel)
+  spec both = inputs.weights[2 * (done + pair) + side]
 
   require 0 <= side < 2, 0 <= channel < channels, 0 <= pair < pairs, done >= 0, done % pairs == 0
-  require 2 * (done + pairs) <= job.weights.size
-  require is_summed<channels, pairs>(job, sum, done, pair, low, even, odd)
+  require 2 * (done + pairs) <= inputs.weights.size
+  require is_summed<channels, pairs>(inputs, sum, done, pair, low, even, odd)
 
   claim is_summed<channels, pairs>(
-    job,
+    inputs,
     sum,
     done,
     pair + 1,
@@ -323,20 +331,20 @@ proof fn pairs_are_added<channels, pairs>(
   )
 
   unfold is_summed
-  steps_left = (job.weights.size / 2 - done) / pairs
+  steps_left = (inputs.weights.size / 2 - done) / pairs
   prove every y in 0..block_rows {
     accumulates<pairs>(
       with_products(low, lights, both.low)[y],
       if pair % 2 == 0 { with_products(even, lights, both.high)[y] } else { even[y] },
       if pair % 2 == 0 { odd[y] } else { with_products(odd, lights, both.high)[y] },
-      lane_totals<channels, pairs>(job, sum, y, done),
-      lane_totals<channels, pairs>(job, sum, y, done + pair + 1),
+      lane_totals<channels, pairs>(inputs, sum, y, done),
+      lane_totals<channels, pairs>(inputs, sum, y, done + pair + 1),
       steps_left,
     )
   } by {
-    start = lane_totals<channels, pairs>(job, sum, y, done)
-    now = lane_totals<channels, pairs>(job, sum, y, done + pair)
-    prove lane_totals<channels, pairs>(job, sum, y, done + pair + 1)
+    start = lane_totals<channels, pairs>(inputs, sum, y, done)
+    now = lane_totals<channels, pairs>(inputs, sum, y, done + pair)
+    prove lane_totals<channels, pairs>(inputs, sum, y, done + pair + 1)
       == now.plus(lights[y], both, pair % 2 == 0)
 
     pair_is_added<pairs>(
@@ -354,7 +362,7 @@ proof fn pairs_are_added<channels, pairs>(
 }
 
 proof fn lanes_carry<channels, pairs>(
-  job: Job,
+  inputs: CoupleInputs,
   sum: Int,
   done: Int,
   low: Lanes,
@@ -364,25 +372,25 @@ proof fn lanes_carry<channels, pairs>(
 ) {
   spec carried = with_products(odd, low, carry_factor)
 
-  require 0 <= sum < 2 * channels, done >= 0, 2 * (done + pairs) <= job.weights.size
-  require has_small_low_parts<pairs>(job.weights), carry_factor == 1 << (32 - low_bits(pairs))
-  require is_summed<channels, pairs>(job, sum, done, pairs, low, even, odd)
+  require 0 <= sum < 2 * channels, done >= 0, 2 * (done + pairs) <= inputs.weights.size
+  require has_small_low_parts<pairs>(inputs.weights), carry_factor == 1 << (32 - low_bits(pairs))
+  require is_summed<channels, pairs>(inputs, sum, done, pairs, low, even, odd)
 
-  claim is_summed<channels, pairs>(job, sum, done + pairs, 0, without_carry(low), even, carried)
+  claim is_summed<channels, pairs>(inputs, sum, done + pairs, 0, without_carry(low), even, carried)
 
   unfold is_summed
-  steps_left = (job.weights.size / 2 - done) / pairs
+  steps_left = (inputs.weights.size / 2 - done) / pairs
   prove every y in 0..block_rows {
-    now = lane_totals<channels, pairs>(job, sum, y, done + pairs)
+    now = lane_totals<channels, pairs>(inputs, sum, y, done + pairs)
     accumulates<pairs>(without_carry(low)[y], even[y], carried[y], now, now, steps_left - 1)
   } by {
-    step_has_room<channels, pairs>(job, sum, y, done, pairs)
+    step_has_room<channels, pairs>(inputs, sum, y, done, pairs)
     carry_keeps_totals<pairs>(
       low[y],
       even[y],
       odd[y],
-      lane_totals<channels, pairs>(job, sum, y, done),
-      lane_totals<channels, pairs>(job, sum, y, done + pairs),
+      lane_totals<channels, pairs>(inputs, sum, y, done),
+      lane_totals<channels, pairs>(inputs, sum, y, done + pairs),
       steps_left,
       carry_factor,
     )
@@ -390,11 +398,11 @@ proof fn lanes_carry<channels, pairs>(
 }
 
 // Each lane has its rounded total, if that fits.
-spec fn is_exact<channels, pairs>(job: Job, sum: Int, lanes: Lanes) -> Bool {
+spec fn is_exact<channels, pairs>(inputs: CoupleInputs, sum: Int, lanes: Lanes) -> Bool {
   require 0 <= sum < 2 * channels
 
   every y in 0..block_rows {
-    exact = lane_totals<channels, pairs>(job, sum, y, job.weights.size / 2)
+    exact = lane_totals<channels, pairs>(inputs, sum, y, inputs.weights.size / 2)
     if exact.fit<pairs>() {
       lanes[y] == (exact.value<pairs>() + kernel.one / 2).floor_div(kernel.one)
     }
@@ -402,7 +410,7 @@ spec fn is_exact<channels, pairs>(job: Job, sum: Int, lanes: Lanes) -> Bool {
 }
 
 proof fn lanes_are_exact<channels, pairs>(
-  job: Job,
+  inputs: CoupleInputs,
   sum: Int,
   done: Int,
   low: Lanes,
@@ -410,23 +418,23 @@ proof fn lanes_are_exact<channels, pairs>(
   odd: Lanes,
   lanes: Lanes,
 ) {
-  require 0 <= sum < 2 * channels, done >= 0, 2 * (done + pairs) == job.weights.size
-  require has_small_low_parts<pairs>(job.weights)
-  require is_summed<channels, pairs>(job, sum, done, pairs, low, even, odd)
+  require 0 <= sum < 2 * channels, done >= 0, 2 * (done + pairs) == inputs.weights.size
+  require has_small_low_parts<pairs>(inputs.weights)
+  require is_summed<channels, pairs>(inputs, sum, done, pairs, low, even, odd)
   require every y in 0..block_rows { lanes[y] == rounded<pairs>(low[y], even[y], odd[y]) }
-  claim is_exact<channels, pairs>(job, sum, lanes)
+  claim is_exact<channels, pairs>(inputs, sum, lanes)
 
   unfold is_summed
-  prove job.weights.size / 2 == done + pairs
+  prove inputs.weights.size / 2 == done + pairs
   prove every y in 0..block_rows {
-    exact = lane_totals<channels, pairs>(job, sum, y, done + pairs)
+    exact = lane_totals<channels, pairs>(inputs, sum, y, done + pairs)
     if exact.fit<pairs>() {
       lanes[y] == (exact.value<pairs>() + kernel.one / 2).floor_div(kernel.one)
     }
   } by {
-    start = lane_totals<channels, pairs>(job, sum, y, done)
-    now = lane_totals<channels, pairs>(job, sum, y, done + pairs)
-    step_has_room<channels, pairs>(job, sum, y, done, pairs)
+    start = lane_totals<channels, pairs>(inputs, sum, y, done)
+    now = lane_totals<channels, pairs>(inputs, sum, y, done + pairs)
+    step_has_room<channels, pairs>(inputs, sum, y, done, pairs)
     last_step_is_exact<pairs>(low[y], even[y], odd[y], start, now)
   }
 }

@@ -4,15 +4,15 @@ part of cutter
 
 spec data Progress { jobs: List<Job>, layout: Layout, source: List<List<u8>> }
 
-spec fn before_batch(jobs: [Job], rows: Feed) -> Progress {
-  Progress { jobs, layout: rows.layout, source: rows.passed }
+spec fn before_batch(jobs: [Job], feed: Feed) -> Progress {
+  Progress { jobs, layout: feed.layout, source: feed.passed }
 }
 
-spec fn past_batch(jobs: [Job], rows: Feed) -> Progress {
-  Progress { jobs, layout: rows.layout, source: rows.added() }
+spec fn past_batch(jobs: [Job], feed: Feed) -> Progress {
+  Progress { jobs, layout: feed.layout, source: feed.added() }
 }
 
-spec fn has_new_batch(rows: Feed) -> Bool { rows.has_batch() and rows.top < rows.rows_added }
+spec fn has_new_batch(feed: Feed) -> Bool { feed.has_batch() and feed.top < feed.rows_added }
 
 spec fn Start.is_ahead(self, jobs: [Job], top: Int) -> Bool {
   @place < jobs.size and top <= @row and starts_from(jobs[@place], @row)
@@ -29,7 +29,7 @@ spec fn is_by_row(ahead: [Start]) -> Bool {
   }
 }
 
-spec fn Run.is_at(self, now: Progress) -> Bool {
+spec fn ActiveCut.is_at(self, now: Progress) -> Bool {
   @place < now.jobs.size and @stage.is_at(now.jobs[@place], now.layout, now.source)
 }
 
@@ -38,21 +38,21 @@ spec fn Stage.is_at(self, job: Job, layout: Layout, source: [List<u8>]) -> Bool 
 
   match self {
     :reached => starts_from(job, source.size)
-    :filtering(parts) => are_for(parts, job, layout, source)
+    :filtering(strips) => are_for(strips, job, layout, source)
     :finished(picture) => job.gives(source, layout, picture)
   }
 }
 
 // The strips were made for the job, have been given `source`, and need more.
-spec fn are_for(parts: Strips, job: Job, layout: Layout, source: [List<u8>]) -> Bool {
+spec fn are_for(strips: Strips, job: Job, layout: Layout, source: [List<u8>]) -> Bool {
   job.columns() returns _
     and job.rows() returns _
-    and parts.columns == job.columns()
-    and parts.rows == job.rows()
-    and parts.layout == layout
-    and parts.source_row_size == job.across.size * layout.channels
-    and parts.source == source
-    and parts.needs_rows()
+    and strips.columns == job.columns()
+    and strips.rows == job.rows()
+    and strips.layout == layout
+    and strips.source_row_size == job.across.size * layout.channels
+    and strips.source == source
+    and strips.needs_rows()
 }
 
 // Each picture that's finished is its job's.
@@ -62,18 +62,18 @@ spec fn are_right(pictures: [Image?], now: Progress) -> Bool {
   }
 }
 
-proof fn picture_stays_right(job: Job, rows: Feed, picture: Image) {
-  require job.gives(rows.passed, rows.layout, picture)
-  claim job.gives(rows.added(), rows.layout, picture)
+proof fn picture_stays_right(job: Job, feed: Feed, picture: Image) {
+  require job.gives(feed.passed, feed.layout, picture)
+  claim job.gives(feed.added(), feed.layout, picture)
 
-  model.later_rows_keep_picture(rows.passed, rows.added(), rows.layout, job.columns(), job.rows())
+  model.later_rows_keep_picture(feed.passed, feed.added(), feed.layout, job.columns(), job.rows())
 }
 
-proof fn pictures_stay_right(pictures: [Image?], jobs: [Job], rows: Feed) {
-  require are_right(pictures, before_batch(jobs, rows))
+proof fn pictures_stay_right(pictures: [Image?], jobs: [Job], feed: Feed) {
+  require are_right(pictures, before_batch(jobs, feed))
   claim every place, found in pictures {
-    if found is some(picture) { jobs[place].gives(rows.added(), rows.layout, picture) }
+    if found is some(picture) { jobs[place].gives(feed.added(), feed.layout, picture) }
   } by {
-    if found is some(finished) { picture_stays_right(jobs[place], rows, finished) }
+    if found is some(finished) { picture_stays_right(jobs[place], feed, finished) }
   }
 }

@@ -16,7 +16,7 @@ pub spec fn sample(row: [[i32; 16]; part_count], at: Int) -> Int {
 }
 
 // The first `thirds` of `row` have the tile's row `y`.
-spec fn is_turned(tile: Tile, row: [[i32; 16]; part_count], y: Int, thirds: Int) -> Bool {
+spec fn is_transposed(tile: Tile, row: [[i32; 16]; part_count], y: Int, thirds: Int) -> Bool {
   require 0 <= y < block_rows, thirds <= 3
 
   every at in 0..16 * thirds { row[part_of(at)][2 * lane_of(at)] == tile[at][y] }
@@ -59,7 +59,7 @@ pub spec fn Lines.are_written(
   row: Kernel,
 ) -> Bool {
   every x in left..left + @lights.size {
-    grid.cell(levels, row_size, y, x) == model.nearest_level(model.filtered(row, @lights[x - left]))
+    grid.cell(levels, row_size, y, x) == model.clamped_level(model.filtered(row, @lights[x - left]))
   }
 }
 
@@ -88,7 +88,7 @@ proof fn near_rows_have_other_slots(row: Int, later: Int, band_size: Int) {
 }
 
 // The source rows from `from` on, as they're added to one output row.
-spec data Span { lines: Lines, row: Kernel, from: Int }
+spec data Summing { lines: Lines, row: Kernel, from: Int }
 
 // `after` is `before` with a row's share added, by operators that wrap.
 spec fn has_share(before: Sums, after: Sums, row: [[i32; 16]; part_count], weight: i32) -> Bool {
@@ -136,7 +136,7 @@ proof fn narrowing_is_exact(lines: Lines, sums: Sums, row: Kernel, lights: [u16;
   require lines.are_bounded(), lines.are_summed(sums, row, row.end())
   require every at in 0..tile_size { is_rounded(sums, lights, at) }
   claim every at in 0..lines.lights.size {
-    light.to_level(lights[at]) == model.nearest_level(model.filtered(row, lines.lights[at]))
+    light.to_level(lights[at]) == model.clamped_level(model.filtered(row, lines.lights[at]))
   } by {
     model.sum_is_bounded(row, lines.lights[at], 2 * light.middle, row.end())
     model.sum_is_complete(row, lines.lights[at], row.end())

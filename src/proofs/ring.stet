@@ -17,9 +17,10 @@ spec fn Plan.ring_size(self) -> Int { @ring_chunks * chunk_size }
 // The plan has room for two neighboring kernels: in its steps, in its split and in its ring.
 spec fn Plan.has_room(self, left: Kernel, right: Kernel) -> Bool {
   @first_chunk * chunk_size <= @start_of(left) <= @start_of(right)
-    and @start_of(right) - @start_of(left) + @span() * @layout.channels + chunk_size <= @ring_size()
-    and left.end() <= 2 * (left.first / 2 + @span())
-    and right.end() <= 2 * (right.first / 2 + @span())
+    and @start_of(right) - @start_of(left) + @padded_pairs() * @layout.channels + chunk_size
+      <= @ring_size()
+    and left.end() <= 2 * (left.first / 2 + @padded_pairs())
+    and right.end() <= 2 * (right.first / 2 + @padded_pairs())
     and suits(left, @split.pairs)
     and suits(right, @split.pairs)
 }
@@ -30,14 +31,15 @@ spec fn Plan.is_couple(self, couple: Couple, left: Kernel, right: Kernel) -> Boo
   @has_room(left, right)
     and couple.places[0] == (@start_of(left) - @first_chunk * chunk_size).floor_mod(@ring_size())
     and couple.places[1] == (@start_of(right) - @first_chunk * chunk_size).floor_mod(@ring_size())
-    and couple.chunk_end == (@start_of(right) + @span() * @layout.channels).ceil_div(chunk_size)
+    and couple.chunk_end
+      == (@start_of(right) + @padded_pairs() * @layout.channels).ceil_div(chunk_size)
 }
 
 // `couples` and `weights` are laid out for the first of the kernels, or for all of them.
 spec fn Plan.lays_out(self, kernels: [Kernel], couples: [Couple], weights: [PairWeights]) -> Bool {
   opaque
 
-  size = 2 * @span()
+  size = 2 * @padded_pairs()
   2 * couples.size <= kernels.size + 1
     and weights.size == couples.size * size
     and every x in 0..couples.size {
@@ -66,13 +68,13 @@ proof fn couple_is_laid_out(
   spec right = kernel_of(kernels, couples.size, 1)
 
   require 2 * couples.size < kernels.size, plan.lays_out(kernels, couples, weights)
-  require plan.is_couple(couple, left, right), more.size == 2 * plan.span()
+  require plan.is_couple(couple, left, right), more.size == 2 * plan.padded_pairs()
   require are_couple_weights(more, left, right, plan.split.pairs)
 
   claim plan.lays_out(kernels, couples + [couple], weights + more)
 
   unfold Plan.lays_out
-  size = 2 * plan.span()
+  size = 2 * plan.padded_pairs()
   prove nth_chunk(weights + more, couples.size, size) == more by { unfold nth_chunk }
 }
 
@@ -106,7 +108,7 @@ proof fn moves_around(start: Int, step: Int, size: Int) {
 proof fn couple_is_next(columns: Columns, x: Int) {
   spec left = kernel_of(columns.kernels, x, 0)
   spec right = kernel_of(columns.kernels, x, 1)
-  spec weights = nth_chunk(columns.weights, x, 2 * columns.plan.span())
+  spec weights = nth_chunk(columns.weights, x, 2 * columns.plan.padded_pairs())
 
   require 0 <= x < columns.couples.size
 
@@ -116,8 +118,8 @@ proof fn couple_is_next(columns: Columns, x: Int) {
     or columns.couples[x].chunk_end <= columns.couples[x + 1].chunk_end
 }
 
-// The job's `side` finds a row's Pairs in the ring, from `start` on.
-spec fn Job.finds<channels>(self, block: Block, side: Int, start: Int) -> Bool {
+// The couple's `side` finds a row's Pairs in the ring, from `start` on.
+spec fn CoupleInputs.finds<channels>(self, block: Block, side: Int, start: Int) -> Bool {
   opaque
 
   require 0 <= side < 2
@@ -131,53 +133,53 @@ proof fn ring_has_couple<channels>(
   plan: Plan,
   window: Window,
   block: Block,
-  job: Job,
+  inputs: CoupleInputs,
   left: Kernel,
   right: Kernel,
 ) {
   require plan.layout.channels == channels,
     window.holds<channels>(plan, block),
-    job.ring == window.ring
-  require plan.is_couple(job.couple, left, right), window.next_chunk == job.couple.chunk_end
-  require job.weights.size == 2 * plan.span()
-  claim has_margin(job.ring) and plan.span() * channels <= job.ring.size - ring_margin
-  claim (job.ring.size - ring_margin) % channels == 0
+    inputs.ring == window.ring
+  require plan.is_couple(inputs.couple, left, right), window.next_chunk == inputs.couple.chunk_end
+  require inputs.weights.size == 2 * plan.padded_pairs()
+  claim has_margin(inputs.ring) and plan.padded_pairs() * channels <= inputs.ring.size - ring_margin
+  claim (inputs.ring.size - ring_margin) % channels == 0
   claim every side in 0..2 {
-    job.couple.places[side] < job.ring.size - ring_margin
-      and job.couple.places[side] % channels == 0
+    inputs.couple.places[side] < inputs.ring.size - ring_margin
+      and inputs.couple.places[side] % channels == 0
   }
 
-  claim job.finds<channels>(block, 0, left.first / 2 * channels)
-  claim job.finds<channels>(block, 1, right.first / 2 * channels)
+  claim inputs.finds<channels>(block, 0, left.first / 2 * channels)
+  claim inputs.finds<channels>(block, 1, right.first / 2 * channels)
 
-  prove plan.span() >= 1
+  prove plan.padded_pairs() >= 1
 
-  ring_has_side<channels>(plan, window, block, job, 0, left.first / 2 * channels)
-  ring_has_side<channels>(plan, window, block, job, 1, right.first / 2 * channels)
+  ring_has_side<channels>(plan, window, block, inputs, 0, left.first / 2 * channels)
+  ring_has_side<channels>(plan, window, block, inputs, 1, right.first / 2 * channels)
 }
 
 proof fn ring_has_side<channels>(
   plan: Plan,
   window: Window,
   block: Block,
-  job: Job,
+  inputs: CoupleInputs,
   side: Int,
   start: Int,
 ) {
   spec first = plan.first_chunk * chunk_size
   spec end = window.next_chunk * chunk_size
 
-  require window.holds<channels>(plan, block), job.ring == window.ring, 0 <= side < 2
+  require window.holds<channels>(plan, block), inputs.ring == window.ring, 0 <= side < 2
   require first <= start < end,
-    start + job.weights.size / 2 * channels <= end <= start + plan.ring_size()
-  require job.couple.places[side] == (start - first).floor_mod(plan.ring_size())
+    start + inputs.weights.size / 2 * channels <= end <= start + plan.ring_size()
+  require inputs.couple.places[side] == (start - first).floor_mod(plan.ring_size())
 
-  claim has_margin(job.ring) and job.ring.size == plan.ring_size() + ring_margin
-  claim job.couple.places[side] < plan.ring_size()
-  claim job.finds<channels>(block, side, start)
+  claim has_margin(inputs.ring) and inputs.ring.size == plan.ring_size() + ring_margin
+  claim inputs.couple.places[side] < plan.ring_size()
+  claim inputs.finds<channels>(block, side, start)
 
   unfold Window.holds
-  unfold Job.finds
+  unfold CoupleInputs.finds
   moves_around(start - first, end - start, plan.ring_size())
 }
 
@@ -185,7 +187,7 @@ proof fn ring_has_side<channels>(
 proof fn sum_is_filtered<channels, pairs>(
   columns: Columns,
   block: Block,
-  job: Job,
+  inputs: CoupleInputs,
   x: Int,
   sum: Int,
   lanes: Lanes,
@@ -198,12 +200,12 @@ proof fn sum_is_filtered<channels, pairs>(
   require 0 <= x < columns.couples.size,
     0 <= sum < 2 * channels,
     columns.reads_within(block.row_size)
-  require columns.plan.is_couple(job.couple, left, right),
-    job.weights.size == 2 * columns.plan.span()
-  require are_couple_weights(job.weights, left, right, pairs),
-    is_exact<channels, pairs>(job, sum, lanes)
-  require job.finds<channels>(block, 0, left.first / 2 * channels)
-  require job.finds<channels>(block, 1, right.first / 2 * channels)
+  require columns.plan.is_couple(inputs.couple, left, right),
+    inputs.weights.size == 2 * columns.plan.padded_pairs()
+  require are_couple_weights(inputs.weights, left, right, pairs),
+    is_exact<channels, pairs>(inputs, sum, lanes)
+  require inputs.finds<channels>(block, 0, left.first / 2 * channels)
+  require inputs.finds<channels>(block, 1, right.first / 2 * channels)
 
   claim columns.has_lights(block, sample, lanes)
 
@@ -211,7 +213,7 @@ proof fn sum_is_filtered<channels, pairs>(
     (side, channel) = (sum / channels, sum % channels)
     column = kernel_of(columns.kernels, x, side)
     prove suits(column, pairs)
-        and column.end() <= 2 * (column.first / 2 + job.weights.size / 2) by {
+        and column.end() <= 2 * (column.first / 2 + inputs.weights.size / 2) by {
       unfold Plan.is_couple
     }
 
@@ -221,8 +223,8 @@ proof fn sum_is_filtered<channels, pairs>(
         == model.across(block.row(y), columns.plan.layout, columns.kernels, sample)
     } by {
       lights = model.channel_lights(block.row(y), columns.plan.layout, channel)
-      lane_is_found<channels, pairs>(block, columns.plan.layout, job, left, right, sum, y)
-      lane_is_filtered<channels, pairs>(job, sum, y, column, lights)
+      lane_is_found<channels, pairs>(block, columns.plan.layout, inputs, left, right, sum, y)
+      lane_is_filtered<channels, pairs>(inputs, sum, y, column, lights)
       unfold model.across
     }
   }
@@ -233,7 +235,7 @@ proof fn sum_is_filtered<channels, pairs>(
 proof fn lane_is_found<channels, pairs>(
   block: Block,
   layout: Layout,
-  job: Job,
+  inputs: CoupleInputs,
   left: Kernel,
   right: Kernel,
   sum: Int,
@@ -244,17 +246,19 @@ proof fn lane_is_found<channels, pairs>(
   spec lights = model.channel_lights(block.row(y), layout, sum % channels)
 
   require layout.channels == channels, 0 <= sum < 2 * channels, 0 <= y < block_rows
-  require are_couple_weights(job.weights, left, right, pairs)
-  require job.finds<channels>(block, side, column.first / 2 * channels)
+  require are_couple_weights(inputs.weights, left, right, pairs)
+  require inputs.finds<channels>(block, side, column.first / 2 * channels)
 
-  claim job.has_lane<channels, pairs>(sum, y, column, lights)
+  claim inputs.has_lane<channels, pairs>(sum, y, column, lights)
 
-  prove every pair in 0..job.weights.size / 2 {
-    both = ring_item(job.ring, job.couple.places[side] + pair * channels + sum % channels)[y]
+  prove every pair in 0..inputs.weights.size / 2 {
+    both = ring_item(inputs.ring, inputs.couple.places[side] + pair * channels + sum % channels)[y]
     are_lights(both, lights, 2 * (column.first / 2 + pair))
   } by {
     at = pair * channels + sum % channels
-    item = ring_item(job.ring, job.couple.places[side] + at)
-    prove block.has_pairs<channels>(column.first / 2 * channels + at, item) by { unfold Job.finds }
+    item = ring_item(inputs.ring, inputs.couple.places[side] + at)
+    prove block.has_pairs<channels>(column.first / 2 * channels + at, item) by {
+      unfold CoupleInputs.finds
+    }
   }
 }

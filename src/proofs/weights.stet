@@ -123,8 +123,8 @@ proof fn pixel_is_summed<pairs>(
   }
 }
 
-// Row `y` of the job's result `sum` has this kernel's weights and these lights.
-spec fn Job.has_lane<channels, pairs>(
+// Row `y` of the couple's result `sum` has this kernel's weights and these lights.
+spec fn CoupleInputs.has_lane<channels, pairs>(
   self,
   sum: Int,
   y: Int,
@@ -142,34 +142,34 @@ spec fn Job.has_lane<channels, pairs>(
 }
 
 proof fn totals_are_sums<channels, pairs>(
-  job: Job,
+  inputs: CoupleInputs,
   sum: Int,
   y: Int,
   column: Kernel,
   lights: [Int],
   count: Int,
 ) {
-  require 0 <= sum < 2 * channels, 0 <= y < block_rows, 0 <= count <= job.weights.size / 2
-  require job.has_lane<channels, pairs>(sum, y, column, lights), column.end() <= lights.size
+  require 0 <= sum < 2 * channels, 0 <= y < block_rows, 0 <= count <= inputs.weights.size / 2
+  require inputs.has_lane<channels, pairs>(sum, y, column, lights), column.end() <= lights.size
   decreases count
-  claim lane_totals<channels, pairs>(job, sum, y, count).are_for<pairs>(
+  claim lane_totals<channels, pairs>(inputs, sum, y, count).are_for<pairs>(
     column,
     lights,
     2 * (column.first / 2 + count),
   )
 
-  unfold lane_totals<channels, pairs>(job, sum, y, count)
+  unfold lane_totals<channels, pairs>(inputs, sum, y, count)
   if count > 0 {
     (side, pair) = (sum / channels, count - 1)
-    totals_are_sums<channels, pairs>(job, sum, y, column, lights, pair)
-    both = ring_item(job.ring, job.couple.places[side] + pair * channels + sum % channels)[y]
+    totals_are_sums<channels, pairs>(inputs, sum, y, column, lights, pair)
+    both = ring_item(inputs.ring, inputs.couple.places[side] + pair * channels + sum % channels)[y]
     pair_is_summed<pairs>(
-      lane_totals<channels, pairs>(job, sum, y, pair),
+      lane_totals<channels, pairs>(inputs, sum, y, pair),
       column,
       lights,
       pair,
       both,
-      job.weights[2 * pair + side],
+      inputs.weights[2 * pair + side],
     )
   }
 }
@@ -205,25 +205,25 @@ proof fn padding_adds_nothing(column: Kernel, pairs: Int, parity: Int, end: Int)
 
 // A lane's totals fit, and round to the model's light.
 proof fn lane_is_filtered<channels, pairs>(
-  job: Job,
+  inputs: CoupleInputs,
   sum: Int,
   y: Int,
   column: Kernel,
   lights: [Int],
 ) {
-  spec end = 2 * (column.first / 2 + job.weights.size / 2)
-  spec exact = lane_totals<channels, pairs>(job, sum, y, job.weights.size / 2)
+  spec end = 2 * (column.first / 2 + inputs.weights.size / 2)
+  spec exact = lane_totals<channels, pairs>(inputs, sum, y, inputs.weights.size / 2)
 
   require 0 <= sum < 2 * channels,
     0 <= y < block_rows,
-    job.has_lane<channels, pairs>(sum, y, column, lights)
+    inputs.has_lane<channels, pairs>(sum, y, column, lights)
   require column.end() <= min(end, lights.size), suits(column, pairs), model.are_lights(lights)
 
   claim exact.fit<pairs>()
   claim (exact.value<pairs>() + kernel.one / 2).floor_div(kernel.one) + light.middle
     == model.filtered(column, lights)
 
-  totals_are_sums<channels, pairs>(job, sum, y, column, lights, job.weights.size / 2)
+  totals_are_sums<channels, pairs>(inputs, sum, y, column, lights, inputs.weights.size / 2)
   model.sum_is_complete(column, lights, end)
   model.overshoot_is_bounded(column, lights)
   padding_adds_nothing(column, pairs, 0, end)
