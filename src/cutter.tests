@@ -48,3 +48,24 @@ test "a cut is active only from the first batch that it reads to the last" {
 
   expect "{active}" == "[[1], [1], [1, 0], [1], [], []]"
 }
+
+test "a Cutter's batch goes by the cut that finishes the most for each row" {
+  enlarged = Cut { area: Area(0, 0, 10, 10), size: :exactly(Dimensions(200, 20)) }
+  small = to_one_pixel(Area(0, 0, 10, 10))
+  (cuts, rows) = each(
+    (List<Cut>(), 448),
+    (List.filled(2, small), 448),
+    (List.filled(1, small) + [enlarged, enlarged, small], 96),
+  )
+
+  expect Cutter(Dimensions(100, 3000), cuts, :rgb).feed.batch.size == rows * 100 * 3
+}
+
+test "a cut's strips go by its width before its turn, however small its area is" {
+  // A batch is 16 rows, and the area has a row in each of the first two.
+  (width, count) = each((16, 1), (17, 2), (1023, 4), (1024, 8))
+  cut = Cut { area: Area(0, 15, 2, 2), size: :exactly(Dimensions(1, width)), turn: :quarter }
+  var cutter = Cutter(Dimensions(8192, 32), [cut], :gray)
+  cutter.add_flat_rows(16)
+  expect cutter.active[0].stage is :filtering(started) and strips.count_of(started) == count
+}

@@ -57,3 +57,21 @@ test "a batch is one block of long rows, or a little over 128 KB of short ones" 
   scaler = Scaler(Dimensions(width, 3000), Dimensions(1, 1), :rgb)
   expect scaler.feed.batch.size == rows * width * 3
 }
+
+test "a Scaler's batch is shorter when each row finishes more of the result" {
+  scaler = Scaler(Dimensions(100, 3000), Dimensions(200, 6000), :rgb)
+  expect scaler.feed.batch.size == 96 * 100 * 3
+}
+
+test "a Scaler has a strip for each 16 columns up to four, and eight from 1,024 columns" {
+  (width, count) = each((16, 1), (17, 2), (48, 3), (49, 4), (1023, 4), (1024, 8), (5000, 8))
+  scaler = Scaler(Dimensions(8000, 100), Dimensions(width, 1), :gray)
+  expect strips.count_of(scaler.strips) == count
+}
+
+test "a Scaler has one strip if its whole scan is a block short of a batch" {
+  // A batch would be 128 rows.
+  (height, count) = each((112, 1), (113, 4))
+  scaler = Scaler(Dimensions(1024, height), Dimensions(64, 1), :gray)
+  expect strips.count_of(scaler.strips) == count
+}
