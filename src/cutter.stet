@@ -7,6 +7,7 @@ import ./cut { BadArea, Cut, Job }
 import ./feed { Feed, WrongRowCount }
 import ./image { Dimensions, Image, Layout, WrongByteCount }
 import ./model
+import ./sharing
 import ./strips { Strips }
 
 pub type Cutter {
@@ -50,13 +51,7 @@ pub fn Cutter.new(scan: Dimensions, cuts: [Cut], layout: Layout) -> Cutter fails
   var ahead = List.filled_by(jobs.size, place => Start { place, row: jobs[place].first_row() })
   ahead.sort_by_int(start => -start.row)
 
-  // A cut that's enlarged needs short batches, or one would finish much of its picture at once.
-  var most_written: Size = 0
-  for job in jobs {
-    most_written = max(most_written, feed.written_per_row(job.down.length, job.target(), layout))
-  }
-
-  batch_rows = feed.batch_rows_for(scan.width * layout.channels + most_written)
+  batch_rows = sharing.cutter_batch_rows(scan, jobs, layout)
   pictures = List<Image?>.filled(jobs.size, none)
   Cutter { feed: Feed(scan, layout, batch_rows), jobs, ahead, pictures }
 }
@@ -134,7 +129,7 @@ fn new_strips(job: Job, feed: Feed) -> Strips {
   proved require job.is_for(feed.source) and Stage.reached.is_at(job, feed.layout, feed.passed)
   claim are_for(result, job, feed.layout, feed.passed)
 
-  count = strips.count_for(job.target())
+  count = sharing.cut_strip_count(job)
   Strips(job.columns(), job.rows(), feed.source.width, feed.layout, count, feed.passed)
 }
 

@@ -3,7 +3,6 @@
 import ./decode { block_rows }
 import ./grid
 import ./image { Dimensions, Layout, WrongByteCount }
-import ./kernel { Side }
 
 pub type Feed {
   pub readonly source: Dimensions,
@@ -30,28 +29,12 @@ pub spec fn Feed.added(self) -> [List<u8>] {
   @passed + grid.rows_of(@batch, @row_size(), @rows_added - @top)
 }
 
-// A batch is the fewest blocks that read and write this many bytes. A smaller one isn't worth
-// sharing among cores, and a much larger one falls out of the cache.
-const batch_bytes = 1 << 17
-
 pub data WrongRowCount { expected: Int, found: Int }
 
 WrongRowCount is Shown {
   fn text(self) -> Text {
     "expected {@expected.with_noun("row", "rows")}, but got {@found}"
   }
-}
-
-// Returns the number of rows in a batch, if this many bytes are read and written for each.
-pub fn batch_rows_for(bytes_per_row: Int) -> Size {
-  require bytes_per_row > 0
-  claim result > 0 and result % block_rows == 0
-
-  batch_bytes.ceil_div(bytes_per_row).round_up(block_rows)
-}
-
-pub fn written_per_row(source_height: Side, target: Dimensions, layout: Layout) -> Size {
-  target.width * layout.channels * target.height / source_height
 }
 
 pub fn Feed.new(source: Dimensions, layout: Layout, batch_rows: Size) -> Feed {

@@ -98,6 +98,9 @@ pub spec fn are_moved(kernels: [Kernel], others: [Kernel], distance: Int) -> Boo
   }
 }
 
+// A shorter span's weights take less time than waking the other cores would.
+const least_shared_span = 256
+
 // Returns kernels that read past the span's ends, and mirror only at those of the axis.
 pub fn in_place(span: Span) -> List<Kernel> {
   claim result.size == span.target and in_order(result)
@@ -107,8 +110,7 @@ pub fn in_place(span: Span) -> List<Kernel> {
 
   ratio = span.ratio()
 
-  // A short span takes less time than waking the other cores would.
-  if max(span.length, span.target) < 256 {
+  if max(span.length, span.target) < least_shared_span {
     return List.filled_by(span.target, position => at_ratio(span, ratio, position))
   }
 

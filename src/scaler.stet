@@ -1,10 +1,10 @@
 // Scales a picture as its rows arrive.
 
-import ./decode { block_rows }
 import ./feed { Feed, WrongRowCount }
 import ./image { Dimensions, Image, Layout, WrongByteCount }
 import ./kernel
 import ./model
+import ./sharing
 import ./strips { Strips }
 
 pub type Scaler { feed: Feed, target: Dimensions, strips: Strips }
@@ -24,9 +24,8 @@ pub fn Scaler.new(source: Dimensions, target: Dimensions, layout: Layout) -> Sca
   claim result.feed.source == source and result.target == target and result.feed.layout == layout
   claim result.feed.rows_added == 0 and result.added().size == 0
 
-  written = feed.written_per_row(source.height, target, layout)
-  batch_rows = feed.batch_rows_for(source.width * layout.channels + written)
-  strip_count = if batch_rows >= source.height + block_rows { 1 } else { strips.count_for(target) }
+  batch_rows = sharing.scaler_batch_rows(source, target, layout)
+  strip_count = sharing.scaler_strip_count(source, target, layout)
   columns = kernel.for_axis(source.width, target.width)
   rows = kernel.for_axis(source.height, target.height)
   Scaler {

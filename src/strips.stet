@@ -7,10 +7,11 @@ import parallel
 import ./across { Columns }
 import ./decode { Block, block_rows }
 import ./grid
-import ./image { Dimensions, Layout }
+import ./image { Layout }
 import ./kernel { Kernel, Side }
 import ./model
 import ./region { Region }
+import ./sharing
 
 pub type Strips {
   // The source's rows so far.
@@ -50,15 +51,6 @@ spec fn Strips.progress(self) -> Progress {
 // `left` is where the strip starts in an output row. `levels` has its part of each row that's been
 // finished but not joined, since a core can't be given a column of the output to write to.
 type Strip { left: Size, columns: Columns, region: Region, levels: List<u8> = [] }
-
-// Finished rows are joined once there are this many bytes of them, so that cores can share that
-// too.
-const join_bytes = 1 << 18
-
-// Neighboring strips both decode the source columns between them, so none should be too narrow.
-pub fn count_for(target: Dimensions) -> Int {
-  if target.width < 1024 { min(target.width.ceil_div(16), 4) } else { 8 }
-}
 
 // The strips can start at any batch that's not past the first row that they read. `source` has the
 // rows above that batch.
@@ -178,7 +170,9 @@ pub fn Strips.add_rows(edit self, source_rows: [u8], top: Size, bottom: Size) {
   })
 
   (@source, @rows_finished) = (proof_only(after.source), finished)
-  if (finished - joined) * @target_row_size >= join_bytes or finished == @rows.size { @join() }
+  if (finished - joined) * @target_row_size >= sharing.join_bytes or finished == @rows.size {
+    @join()
+  }
 }
 
 // `batch` is the block at `top`, and has the rest of the new rows too. Blocks above the strip's

@@ -1,5 +1,5 @@
 import ../tests/helpers/pictures { MediumSide, noisy }
-import ./image { Image }
+import ./image { Dimensions, Image }
 import ./kernel { Span }
 import ./whole
 

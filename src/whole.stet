@@ -3,11 +3,12 @@
 
 import parallel
 import ./across { Columns }
-import ./decode { Block, block_rows }
-import ./image { Image, Layout }
+import ./decode { Block }
+import ./image { Image }
 import ./kernel { Kernel }
 import ./model
 import ./region { Region }
+import ./sharing
 
 // Returns the pixels that these kernels make of the picture.
 pub fn filter(source: Image, columns: [Kernel], rows: [Kernel]) -> List<u8> {
@@ -15,21 +16,7 @@ pub fn filter(source: Image, columns: [Kernel], rows: [Kernel]) -> List<u8> {
   proved require kernel.are_for(rows, source.dimensions.height)
   claim result == model.picture(source.rows(), source.layout, columns, rows)
 
-  scale_in_runs(source, columns, rows, run_count(columns, rows, source.layout))
-}
-
-// Two neighboring runs both filter the source rows between them, which is the work of about six
-// output rows. So there are only more than four runs when that's a small part of each.
-fn run_count(columns: [Kernel], rows: [Kernel], layout: Layout) -> Int {
-  pixels = kernel.reach(columns) * kernel.reach(rows) + columns.size * rows.size
-  if pixels * layout.channels < 1 << 18 { return 1 }  // Waking the other cores would take longer.
-
-  if rows.size < 1024 { return min(rows.size.ceil_div(8), 4) }
-
-  // Each run also filters a whole block across, however few source rows it needs. Where a wide scan
-  // is made narrow and tall, that's far more work than its own rows are.
-  most = pixels / (2 * block_rows * kernel.reach(columns))
-  max(min(rows.size / 128, most) / 4 * 4, 4)
+  scale_in_runs(source, columns, rows, sharing.run_count(columns, rows, source.layout))
 }
 
 fn scale_in_runs(source: Image, kernels: [Kernel], rows: [Kernel], runs: Int) -> List<u8> {
