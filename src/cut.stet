@@ -1,5 +1,7 @@
 // Says what to cut from a scan, and checks that it's there.
 
+part proofs/cut
+
 import ./image { Dimensions, Image, Layout }
 import ./kernel { Kernel, Span }
 import ./model
@@ -204,18 +206,6 @@ pub spec fn Job.gives(self, source: [List<u8>], layout: Layout, picture: Image) 
     and picture.layout == layout
     and picture.pixels
       == @turn.levels(model.picture(source, layout, @columns(), @rows()), @target(), layout)
-}
-
-pub proof fn unturned_is_model(job: Job, source: [List<u8>], layout: Layout, picture: Image) {
-  require job.turn == :unturned, job.gives(source, layout, picture)
-  claim job.columns() returns _ and job.rows() returns _
-  claim picture.pixels == model.picture(source, layout, job.columns(), job.rows())
-
-  turn.unturned_is_same(
-    model.picture(source, layout, job.columns(), job.rows()),
-    job.target(),
-    layout,
-  )
 }
 
 // Makes the finished picture from the scaled pixels.

@@ -1,5 +1,7 @@
 // Converts 16 rows at once to light, and transposes them so that each row has a lane of a vector.
 
+part proofs/decode
+
 import ./grid
 import ./light
 
@@ -30,16 +32,6 @@ pub spec fn Block.row(self, y: Int) -> [u8] {
 // The block has the source's rows from `top` on, as far as there are any.
 pub spec fn Block.starts_at(self, source: [List<u8>], top: Int) -> Bool {
   every y in 0..block_rows { source.get(top + y) is not some(row) or @row(y) == row }
-}
-
-// `pixels` has the source's rows from `first` on, and the block starts at one of them.
-pub proof fn block_starts(block: Block, pixels: [u8], source: [List<u8>], first: Int, top: Int) {
-  spec size = block.row_size
-
-  require 0 <= first <= min(top, source.size), grid.has_rows(pixels, size, source[first..])
-  require 0 <= (top - first) * size <= pixels.size, block.pixels == pixels[(top - first) * size..]
-
-  claim block.starts_at(source, top)
 }
 
 // Where the first pixel of a row's Pairs `number` has its level. The second's is a pixel later.

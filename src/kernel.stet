@@ -177,30 +177,6 @@ fn centered_at(center: Int, source: Side, target: Side, size: Side) -> Kernel {
   Kernel { first, weights: to_weights(shares) }
 }
 
-// Where `centered_at` starts and ends a kernel. These are only for the proof of the kernels' order.
-spec fn first_of(center: Int, source: Side, target: Side, size: Side) -> Int {
-  opaque
-  low = (center - 6 * max(source, target) - target).floor_div(2 * target) + 1
-  max(min(low, size - 1 - if target > source { lobes } else { 0 }), 0)
-}
-
-spec fn end_of(center: Int, source: Side, target: Side, size: Side) -> Int {
-  opaque
-
-  claim result <= size
-
-  high = (center + 6 * max(source, target) - target).ceil_div(2 * target)
-  min(max(high, 1 + if target > source { lobes } else { 0 }), size)
-}
-
-proof fn kernels_move_forward(earlier: Int, later: Int, source: Side, target: Side, size: Side) {
-  require earlier <= later
-
-  about first_of(earlier, source, target, size), first_of(later, source, target, size)
-  claim first_of(earlier, source, target, size) <= first_of(later, source, target, size)
-  claim end_of(earlier, source, target, size) <= end_of(later, source, target, size)
-}
-
 // Returns the curve at `count` distances, which go up by `step` from `start`, all over `unit`.
 // Those are whole numbers under 2^53, so floats add them exactly.
 simd fn curve_values(start: Int, step: Int, unit: Int, count: Size) -> List<F64> {

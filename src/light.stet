@@ -1,6 +1,8 @@
 // Converts between sRGB levels and amounts of light. Levels can't be averaged, since level 128
 // gives off only a fifth of the light of level 255.
 
+part proofs/light
+
 // The light that level 255 gives off. Black is 0, and the darkest levels are 20 apart.
 pub const white = 65_535
 
@@ -32,9 +34,6 @@ pub inline fn to_level(light: Int) -> u8 {
 
   level_by_light[light.clamp(0, white)]
 }
-
-// A level comes back from its light as itself.
-pub proof fn round_trip(level: u8) { claim to_level(from_level(level)) == level }
 
 // Drops any overshoot ahead of `to_level`, so that vector code can do that part.
 pub inline fn clamped(light: i32) -> u16 {

@@ -1,7 +1,7 @@
 // What the package has to compute, a sample at a time and in numbers that can't overflow. The
 // claims compare the real passes with this, so it mustn't call them, or one slip would change both.
 
-part proofs/cuts, proofs/model, proofs/pictures
+part proofs/model, proofs/pictures, proofs/pieces
 
 import ./grid
 import ./image { Layout }

@@ -1,5 +1,7 @@
 // Turns a picture clockwise, by moving its pixels.
 
+part proofs/turn
+
 import parallel
 import ./image { Dimensions, Image, Layout }
 
@@ -44,11 +46,6 @@ pub spec fn Turn.levels(self, pixels: [u8], before: Dimensions, layout: Layout) 
   row_size = @sides(before).width * layout.channels
   range_list(0, row_size * @sides(before).height)
     .map(at => @level(pixels, before, layout.channels, at / row_size, at % row_size))
-}
-
-pub proof fn unturned_is_same(pixels: [u8], sides: Dimensions, layout: Layout) {
-  require pixels.size == sides.width * layout.channels * sides.height
-  claim Turn.unturned.levels(pixels, sides, layout) == pixels
 }
 
 pub fn Turn.apply(self, take picture: Image) -> Image {

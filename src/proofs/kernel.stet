@@ -1,6 +1,31 @@
-// Why two output pixels that line up have the same kernel, whichever spans they're in.
+// Why an axis's kernels are in order, and why two output pixels that line up have the same kernel,
+// whichever spans they're in.
 
 part of kernel
+
+// Where `centered_at` starts and ends a kernel. These are only for the proof of the kernels' order.
+spec fn first_of(center: Int, source: Side, target: Side, size: Side) -> Int {
+  opaque
+  low = (center - 6 * max(source, target) - target).floor_div(2 * target) + 1
+  max(min(low, size - 1 - if target > source { lobes } else { 0 }), 0)
+}
+
+spec fn end_of(center: Int, source: Side, target: Side, size: Side) -> Int {
+  opaque
+
+  claim result <= size
+
+  high = (center + 6 * max(source, target) - target).ceil_div(2 * target)
+  min(max(high, 1 + if target > source { lobes } else { 0 }), size)
+}
+
+proof fn kernels_move_forward(earlier: Int, later: Int, source: Side, target: Side, size: Side) {
+  require earlier <= later
+
+  about first_of(earlier, source, target, size), first_of(later, source, target, size)
+  claim first_of(earlier, source, target, size) <= first_of(later, source, target, size)
+  claim end_of(earlier, source, target, size) <= end_of(later, source, target, size)
+}
 
 pub proof fn lined_up_kernels_match(a: Span, i: Int, b: Span, j: Int) {
   require a.size == b.size, 0 <= i < a.target, 0 <= j < b.target, line_up(a, i, b, j)
