@@ -97,7 +97,9 @@ pub fn cut_up(scan: Image, cuts: [Cut]) -> List<Image> fails BadArea {
     }
   }
 
-  // With `parallel.map`, this is proved here but not in a caller, as test/release.sh would show.
+  // A caller proves again that each job meets `cut_out`'s requirement, with only the claims that
+  // its own calls need. That proof can follow a job by its place, but not through `parallel.map`,
+  // which would pass here and leave the caller unable to release. test/release.sh checks it.
   jobs = cut.jobs(cuts, scan.dimensions)
   parallel.filled_by(jobs.size, place => cut_out(scan, jobs[place]))
 }

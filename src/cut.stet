@@ -102,6 +102,9 @@ pub fn jobs(cuts: [Cut], scan: Dimensions) -> List<Job> fails BadArea {
   claim succeeds == every wanted in cuts { wanted.area.is_inside(scan) }
   claim if fails BadArea(bad) { bad.is_first(cuts, scan) }
   claim if succeeds { are_jobs(result, cuts, scan) }
+
+  // This follows from `are_jobs`, but keep it. A program that calls `cut_up` has to prove again
+  // that each job is for the scan, and without this claim that proof sometimes gives up.
   claim if succeeds {
     every job in result { job.is_for(scan) }
   }

@@ -48,7 +48,6 @@ pub fn Dimensions.new(width: Int, height: Int) -> Dimensions fails BadDimensions
 // If they fit already, they stay as they are.
 pub fn Dimensions.fit_within(self, frame: Dimensions) -> Dimensions {
   claim result.width <= min(@width, frame.width) and result.height <= min(@height, frame.height)
-  claim result == self or result.width == frame.width or result.height == frame.height
   claim if @width <= frame.width and @height <= frame.height { result == self }
   claim result == self or result.fills(frame, self)
 
