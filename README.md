@@ -144,7 +144,7 @@ Overshoot is kept between the passes, and clamped once at the end. Past an edge,
 Other hairlines that reach an edge can leave a pale or dark border in the thumbnail's outer three pixels. For lines along the edge, 3 or 4 pixels apart, the outermost is up to about 12 levels off at 8 to 1, and 4 at 20 to 1. Coarser or slanting lines can leave more. A plain margin as wide as those three pixels avoids it, and so does a cut in place that's as far from the scan's edges.
 
 ## Speed and memory
-    stet build demo/batch.stet -o tmp/batch
+    stet build bench/batch.stet -o tmp/batch
     tmp/batch 5
 
 This times a collector's batch of 36 scans, 575 megapixels in all, each shrunk to three frames. Half are given whole and half a row at a time. The machine is a shared Xeon, and when it's busy they take up to half as long again.
@@ -154,7 +154,7 @@ This times a collector's batch of 36 scans, 575 megapixels in all, each shrunk t
 | With AVX-512 | 0.66 s | 1.9 s |
 | With only AVX2 | 2.2 s | 5.5 s |
 
-A page of 8000 by 6000 in RGB takes 15 to 30 ms whole, or 25 to 40 ms by rows, since those have to be copied. demo/benchmark.stet times some odder shapes.
+A page of 8000 by 6000 in RGB takes 15 to 30 ms whole, or 25 to 40 ms by rows, since those have to be copied. bench/large.stet times some odder shapes.
 
 Every source row is filtered to the target's width, so a target that's much wider and shorter than its source takes far longer than either's size suggests. Scaling that page to 1,048,576 by 1 takes 5 to 12 s, and a taller source can take minutes. Scale the height first in that case. `thumbnail` never widens, so it isn't affected. Nor is the opposite stretch: 1,048,576 by 1 to 1 by 1,048,576 takes about 0.3 s.
 
@@ -173,7 +173,7 @@ The weights are all worked out at the start. Those of the pass down take about 2
 A program that streams that page to 150 by 112 peaks at 3 MB, and to 1600 by 1200 at 10 MB. `scale` and `thumbnail` read their source in place, and hold the light and a band for each core.
 
 ### Cuts
-    stet build demo/album.stet -o tmp/album
+    stet build bench/album.stet -o tmp/album
     tmp/album stamps rows
 
 This cuts 24 stamps from that page, each in two sizes. It takes about 30 ms whole or 45 ms by rows, and 110 ms on one core. The page is 144 MB and the pictures total 11 MB, and by rows the program peaks at 23 MB.

@@ -2,7 +2,7 @@
 //
 // A whole scan's output is divided into runs of rows. A streamed scan is filtered a batch of rows
 // at a time, and its output is divided into strips of columns. The numbers are round figures that
-// suit four cores, so time demo/batch.stet before and after you change one.
+// suit four cores, so time bench/batch.stet before and after you change one.
 
 import ./cut { Job }
 import ./decode { block_rows }

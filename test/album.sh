@@ -8,7 +8,7 @@ if [ ! -r /proc/self/status ]; then
   exit 0
 fi
 
-stet build demo/album.stet -o tmp/test-album
+stet build bench/album.stet -o tmp/test-album
 
 # Takes the page, the number of its pictures, their bytes in all, and the limit in MB.
 expect_page() {

@@ -6,9 +6,9 @@ set -e
 
 expected="checksum 2689593910"
 
-stet build demo/batch.stet -o tmp/test-batch
+stet build bench/batch.stet -o tmp/test-batch
 test "$(tmp/test-batch)" = "$expected"
 test "$(STET_CORES=1 tmp/test-batch)" = "$expected"
 
-stet build demo/batch.stet --no-avx512 -o tmp/test-batch
+stet build bench/batch.stet --no-avx512 -o tmp/test-batch
 test "$(tmp/test-batch)" = "$expected"

@@ -3,8 +3,8 @@
 # benchmark fails if a picture comes out wrong.
 set -e
 
-stet build demo/benchmark.stet -o tmp/large-benchmark
-tmp/large-benchmark > tmp/large-times.txt
+stet build bench/large.stet -o tmp/test-large
+tmp/test-large > tmp/large-times.txt
 cat tmp/large-times.txt
 
 # Each job may take "a few seconds at most".

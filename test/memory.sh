@@ -8,7 +8,7 @@ if [ ! -r /proc/self/status ]; then
   exit 0
 fi
 
-stet build demo/memory.stet -o tmp/test-memory
+stet build bench/memory.stet -o tmp/test-memory
 
 # Takes WIDTH NEW_WIDTH, then the HEIGHT NEW_HEIGHT of a short scan, and those of a tall one.
 expect_no_growth() {

@@ -2,7 +2,7 @@
 # Stretches scans with the optimized code, whole and by rows. The program fails if the bytes differ.
 set -e
 
-stet build demo/stretch.stet -o tmp/test-stretch
+stet build bench/stretch.stet -o tmp/test-stretch
 
 # Making a wide scan narrow and tall takes "a few seconds at most", when it's given whole.
 expect_quick() {

@@ -1,5 +1,5 @@
 // Times the scaler on large scans, and checks what comes out. The scans are streamed a row at a
-// time, so the program's memory is the scaler's own.
+// time, so the program's memory is the scaler's own. test/large.sh checks the times.
 
 import lanczos { Dimensions, Image, Layout, Scaler }
 

@@ -1,5 +1,6 @@
 // Cuts up a large RGB page, whole or by rows. It prints the number of pictures, their bytes in all,
 // their checksum, the milliseconds taken and the most bytes that the program held. It needs Linux.
+// test/album.sh checks those figures.
 
 import crc
 import lanczos { Area, Cut, Cutter, Dimensions, Edges, Image, Reduction, Turn }

@@ -1,5 +1,6 @@
 // Streams one RGB scan through a Scaler, and prints the most memory that the program held, in
-// bytes. It never holds more than a row of the scan itself. It needs Linux.
+// bytes. It never holds more than a row of the scan itself. It needs Linux, and is only here
+// for test/memory.sh.
 
 import lanczos { Dimensions, Scaler }
 import ./peak { peak_bytes }

@@ -3,10 +3,11 @@
 //
 // It prints a checksum of the thumbnails, so that two builds can be compared, and logs the time
 // that was spent in the package. An argument says how many times to repeat the batch.
+// test/batch.sh checks the checksum.
 
 import crc
 import lanczos { Dimensions, Image, Layout, Scaler }
-import ./engravings
+import ../demo/engravings
 
 const frame_sides = [150, 400, 1600]
 

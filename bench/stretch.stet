@@ -1,5 +1,5 @@
 // Makes one picture from a scan that's given whole, and again by rows. It prints the milliseconds
-// that each took, and fails if the picture comes out wrong.
+// that each took, and fails if the picture comes out wrong. It's only here for test/stretch.sh.
 
 import lanczos { Area, Cut, Cutter, Dimensions, Image, Scaler, Turn }
 import random
