@@ -3,8 +3,9 @@
 // test/album.sh checks those figures.
 
 import crc
-import lanczos { Area, Cut, Cutter, Dimensions, Edges, Image, Reduction, Turn }
+import lanczos { Area, Cut, Dimensions, Edges, Image, Reduction, Turn }
 import ./peak { peak_bytes }
+import ./scans
 
 table Page  | width: Int | height: Int {
   stamps    | 8000       | 6000
@@ -28,23 +29,11 @@ fn main() -> u8 {
 }
 
 fn report(page: Page, is_whole: Bool) {
-  (scan, cuts, row_size) = (Dimensions(page.width, page.height), page.cuts(), page.width * 3)
+  (scan, cuts) = (scans.mottled(Dimensions(page.width, page.height)), page.cuts())
+  whole: Image? = if is_whole { scan.whole() } else { none }
 
-  // Each row starts somewhere else in the pattern.
-  pattern = List.filled_by(row_size + 251, at => u8.wrap(at * at / 7))
-  var pictures = List<Image>(), start = Clock.monotonic()
-  if is_whole {
-    var pixels = List<u8>()
-    pixels.reserve(row_size * scan.height)
-    for y in 0..scan.height { pixels.extend(pattern[y % 251..][..row_size]) }
-    start = Clock.monotonic()
-    pictures = lanczos.cut_up(Image(scan, :rgb, pixels), cuts)
-  } else {
-    var cutter = Cutter(scan, cuts, :rgb)
-    for y in 0..scan.height { cutter.add_row(pattern[y % 251..][..row_size]) }
-    pictures = cutter.finish()
-  }
-
+  start = Clock.monotonic()
+  pictures = if whole is some(image) { lanczos.cut_up(image, cuts) } else { scan.cut_by_rows(cuts) }
   elapsed = Clock.monotonic() - start
   var checksum = u32(0)
   for picture in pictures { checksum = crc.crc32(checksum, picture.pixels) }

@@ -11,7 +11,7 @@ import ../demo/engravings
 
 const frame_sides = [150, 400, 1600]
 
-data Scan { dimensions: Dimensions, layout: Layout }
+data Format { dimensions: Dimensions, layout: Layout }
 
 fn main() -> u8 {
   repeats = match Env.args() {
@@ -44,25 +44,25 @@ fn main() -> u8 {
 }
 
 // No two of the scans are quite the same size.
-fn batch() -> List<Scan> {
-  var scans = List<Scan>()
+fn batch() -> List<Format> {
+  var scans = List<Format>()
   for n in 0..24 {
-    scans.push(Scan { dimensions: Dimensions(2365 + 3 * n, 2905 - 5 * n), layout: :rgb })
+    scans.push(Format { dimensions: Dimensions(2365 + 3 * n, 2905 - 5 * n), layout: :rgb })
   }
 
   for n in 0..8 {
-    scans.push(Scan { dimensions: Dimensions(4761 + 11 * n, 5746 - 13 * n), layout: :rgb })
+    scans.push(Format { dimensions: Dimensions(4761 + 11 * n, 5746 - 13 * n), layout: :rgb })
   }
 
   for n in 0..4 {
     layout: Layout = if n < 3 { :rgb } else { :gray }
-    scans.push(Scan { dimensions: Dimensions(7969 + 21 * n, 6026 - 17 * n), layout })
+    scans.push(Format { dimensions: Dimensions(7969 + 21 * n, 6026 - 17 * n), layout })
   }
 
   scans
 }
 
-fn shrink_whole(design: Image, scan: Scan, edit spent: Duration) -> List<Image> {
+fn shrink_whole(design: Image, scan: Format, edit spent: Duration) -> List<Image> {
   var pixels = List<u8>()
   pixels.reserve(scan.dimensions.width * scan.dimensions.height * scan.layout.channels)
   for y in 0..scan.dimensions.height { read_row(design, scan, y, edit pixels) }
@@ -75,7 +75,7 @@ fn shrink_whole(design: Image, scan: Scan, edit spent: Duration) -> List<Image> 
 }
 
 // Reads the scan once, and gives each row to a scaler for each frame.
-fn shrink_by_rows(design: Image, scan: Scan, edit spent: Duration) -> List<Image> {
+fn shrink_by_rows(design: Image, scan: Format, edit spent: Duration) -> List<Image> {
   start = Clock.monotonic()
   var scalers = frame_sides.map(side => {
     Scaler(scan.dimensions, scan.dimensions.fit_within(Dimensions(side, side)), scan.layout)
@@ -99,7 +99,7 @@ fn shrink_by_rows(design: Image, scan: Scan, edit spent: Duration) -> List<Image
 
 // Stands in for a decoder. Engraving a whole scan would take far longer than shrinking it, so this
 // repeats one design across and down. A gray scan takes each of the design's samples as a pixel.
-fn read_row(design: Image, scan: Scan, y: Int, edit pixels: List<u8>) {
+fn read_row(design: Image, scan: Format, y: Int, edit pixels: List<u8>) {
   pattern = design.row(y % design.dimensions.height)
   end = pixels.size + scan.dimensions.width * scan.layout.channels
   while pixels.size < end { pixels.extend(pattern.first_items(end - pixels.size)) }

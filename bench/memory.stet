@@ -2,8 +2,9 @@
 // bytes. It never holds more than a row of the scan itself. It needs Linux, and is only here
 // for test/memory.sh.
 
-import lanczos { Dimensions, Scaler }
+import lanczos { Dimensions }
 import ./peak { peak_bytes }
+import ./scans
 
 fn main() -> u8 {
   sides = Env.args().filter_map(arg => arg.to_int())
@@ -12,11 +13,8 @@ fn main() -> u8 {
     return 2
   }
 
-  source = Dimensions(sides[0], sides[1])
-  row = List.filled_by(source.width * 3, at => u8.wrap(at * 7))
-  var scaler = Scaler(source, Dimensions(sides[2], sides[3]), :rgb)
-  for _ in 0..source.height { scaler.add_row(row) }
-  _ = scaler.finish()
+  scan = scans.mottled(Dimensions(sides[0], sides[1]))
+  _ = scan.scale_by_rows(Dimensions(sides[2], sides[3]))
 
   Console.print("{peak_bytes()}")
   0

@@ -7,5 +7,5 @@ stet build bench/large.stet -o tmp/test-large
 tmp/test-large > tmp/large-times.txt
 cat tmp/large-times.txt
 
-# Each job may take "a few seconds at most".
+# Each scan may take "a few seconds at most".
 awk '$1 > 5000 { print "too slow: " $0; is_slow = 1 } END { exit is_slow || NR == 0 }' tmp/large-times.txt
